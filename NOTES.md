@@ -1,0 +1,21 @@
+# Notes
+
+## Open questions
+- **Should grades be anchored to routes whose grade is known?** Attempts only show differences, and
+  the spec gives no anchor. So 0 logits is the average of a group's climbers and routes, and the
+  scale says which grade that is. Every group is printed on that one scale, under a warning that
+  grades can't be compared between groups.
+- **Should more be flagged than the spec lists?** A climber who only succeeded on a route that
+  everyone gets up, and only failed on one that nobody does, also owes their grade mostly to the
+  penalty. Their outcomes are mixed, so they aren't flagged. Those two routes are.
+
+## What must always hold
+1. Shuffling the log never changes the report.
+2. Climbers and routes share a group exactly when a chain of attempts links them. Nobody is ranked
+   against, or affected by, another group.
+3. A climber or a route is flagged exactly when all of its attempts ended the same way.
+4. Every estimate is finite, and when the report says "converged", the estimates are the ones that
+   maximize the penalized likelihood.
+5. A grade is the one that the scale gives the estimate beside it, so a higher estimate never gets
+   a lower grade.
+6. Every attempt counts once. A row that can't be understood stops the run, and is never skipped.
