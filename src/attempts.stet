@@ -1,0 +1,27 @@
+// The log: who tried which route, and how it ended.
+import ./sheet
+
+pub data Attempt { climber: Text, route: Text, is_success: Bool }
+
+// Reads a log with the columns climber, route and outcome. A repeated row is another attempt.
+pub fn parse(text: Str) -> List<Attempt> {
+  var attempts = List<Attempt>()
+  sheet.each_row(text, ["climber", "route", "outcome"], row => {
+    attempts.push(Attempt {
+      climber: row.name("climber"),
+      route: row.name("route"),
+      is_success: parse_outcome(row),
+    })
+  })
+
+  attempts
+}
+
+fn parse_outcome(row: sheet.Row) -> Bool {
+  outcome = row.cell("outcome")
+  match outcome.lower_ascii() {
+    "success" => true
+    "failure" => false
+    else => fail row.invalid("the outcome must be success or failure, not \"{outcome}\"")
+  }
+}

@@ -1,0 +1,59 @@
+import csv
+
+const header = "climber,route,outcome\n"
+
+fn problem_with(text: Str) -> Text {
+  _ = parse(text) catch e { return e.message }
+  "no problem"
+}
+
+test "each row is an attempt, even a repeated one" {
+  fell = Attempt { climber: "Ann", route: "Roof", is_success: false }
+  sent = Attempt { ..fell, is_success: true }
+  expect parse("{header}Ann,Roof,failure\nAnn,Roof,failure\nAnn,Roof,success") == [fell, fell, sent]
+}
+
+test "reads a spreadsheet's export" {
+  text = "\u{feff}Date, Outcome ,Route,Climber\r\n\r\n5 May, SUCCESS ,\"Up, up\", Ann \r\n"
+  expect parse(text) == [Attempt { climber: "Ann", route: "Up, up", is_success: true }]
+}
+
+test "both spellings of an accented letter name one climber" {
+  attempts = parse("{header}Zo\u{e9},Roof,success\nZoe\u{301},Roof,success\n")
+  expect attempts[0] == attempts[1]
+}
+
+test "a log that can't be understood is refused, with the place and the reason" {
+  expect problem_with("") == "the header has no column named climber"
+  expect problem_with("climber,route\nAnn,Roof\n") == "the header has no column named outcome"
+  expect problem_with(header) == "there are no rows below the header"
+  expect problem_with("{header} ,Roof,success") == "line 2: the climber is blank"
+  expect problem_with("{header}Ann,,success") == "line 2: the route is blank"
+  expect problem_with("{header}Ann,Roof,success\n\nAnn,Roof,flash")
+    == "line 4: the outcome must be success or failure, not \"flash\""
+  expect problem_with("{header}Ann,\"Roof,success") == "line 2: a quote isn't closed"
+  expect problem_with("{header}Ann,Roof").starts_with("line 2: ")
+  expect problem_with("{header}Ann,Roof,success,success").starts_with("line 2: ")
+}
+
+test "what a spreadsheet writes reads back" (first: (u8, u8, Bool), rest: List<(u8, u8, Bool)>) {
+  var writer = csv.Writer.for_programs(','), expected = List<Attempt>()
+  for (climber, route, is_success) in [first] + rest {
+    attempt = Attempt { climber: "\"{climber}\"", route: "wall,\n{route}", is_success }
+    writer.write_row([
+      attempt.climber,
+      attempt.route,
+      if is_success { "success" } else { "failure" },
+    ])
+    expected.push(attempt)
+  }
+
+  expect parse("{header}{writer.take_text()}") == expected
+}
+
+test "a damaged log is read or refused, and never panics" (position: u16, new_byte: u8?) {
+  var bytes = copy "{header}\"A, B\",Roof,success\r\nZo\u{e9},Slab,failure\n".bytes
+  index = Int(position) % bytes.size
+  if new_byte is some(byte) { bytes[index] = byte } else { bytes.truncate(index) }
+  _ = problem_with(bytes.utf8_lossy())
+}
