@@ -3,6 +3,16 @@ import ./sheet
 
 pub data Attempt { climber: Text, route: Text, is_success: Bool }
 
+// A climber and a route are different things, even if they have the same name.
+pub type Side = climber | route
+
+pub fn Attempt.name(self, side: Side) -> Str {
+  match side {
+    :climber => @climber
+    :route => @route
+  }
+}
+
 // Reads a log with the columns climber, route and outcome. A repeated row is another attempt.
 pub fn parse(text: Str) -> List<Attempt> {
   var attempts = List<Attempt>()

@@ -1,0 +1,15 @@
+// Logs for the other tests to use.
+import ./attempts { Attempt }
+
+pub fn sent(climber: Str, route: Str) -> Attempt { Attempt { climber, route, is_success: true } }
+pub fn fell(climber: Str, route: Str) -> Attempt { Attempt { climber, route, is_success: false } }
+
+// Generated logs have few names, so that attempts often share one, and both sides use the same.
+pub type Name = a | b | c | d | e | f
+pub data Draw { climber: Name, route: Name, is_success: Bool }
+
+pub fn log_of(draws: [Draw]) -> List<Attempt> {
+  draws.map(draw => {
+    Attempt { climber: draw.climber.name, route: draw.route.name, is_success: draw.is_success }
+  })
+}
