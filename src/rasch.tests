@@ -1,0 +1,101 @@
+import random
+import ./samples { Draw, fell, log_of, sent }
+
+fn fit_with(log: [Attempt], penalty: Penalty) -> Fit {
+  fit(log, Settings { penalty, max_iterations: 200 })
+}
+
+fn chance(ability: F64, difficulty: F64) -> F64 {
+  (ability - difficulty).exp() / (1.0 + (ability - difficulty).exp())
+}
+
+test "one success gives the estimates that were worked out by hand" {
+  // With ability x and difficulty -x, the best x has penalty * x = 1 - logistic(2x). For
+  // x = ln(3) / 2, the right side is 1/4.
+  best = F64(3).ln() / 2.0
+  result = fit_with([sent("Ann", "Roof")], 0.25 / best)
+  expect result.is_converged
+  expect result.estimate(:climber, "Ann").is_near(best, 0.0001)
+  expect result.estimate(:route, "Roof").is_near(-best, 0.0001)
+}
+
+test "an even record needs no iterations" {
+  result = fit_with([sent("Ann", "Roof"), fell("Ann", "Roof")], 0.25)
+  expect result.is_converged and result.iterations == 0
+  expect result.estimate(:climber, "Ann") == 0.0
+}
+
+test "a fit that runs out of iterations says so" {
+  result = fit([sent("Ann", "Roof")], Settings { penalty: 0.01, max_iterations: 2 })
+  expect not result.is_converged and result.iterations == 2
+}
+
+// The slow model: plain gradient ascent, an attempt at a time.
+fn climb_slowly(draws: [Draw], penalty: F64) -> ([F64; 6], [F64; 6]) {
+  var abilities = [0.0; 6], difficulties = [0.0; 6]
+  rate = 1.0 / (penalty + F64(draws.size) / 2.0)
+  for _ in 0..(16.0 / (rate * penalty)).to_int_clamped(0, 1_000_000) {
+    var next_abilities = abilities, next_difficulties = difficulties
+    for i in 0..6 {
+      next_abilities[i] -= rate * penalty * abilities[i]
+      next_difficulties[i] -= rate * penalty * difficulties[i]
+    }
+
+    for draw in draws {
+      (climber, route) = (Int(draw.climber), Int(draw.route))
+      outcome = if draw.is_success { 1.0 } else { 0.0 }
+      surprise = outcome - chance(abilities[climber], difficulties[route])
+      next_abilities[climber] += rate * surprise
+      next_difficulties[route] -= rate * surprise
+    }
+
+    abilities = next_abilities
+    difficulties = next_difficulties
+  }
+
+  (abilities, difficulties)
+}
+
+test "agrees with plain gradient ascent" (draws: List<Draw>, is_strong: Bool) {
+  penalty: Penalty = if is_strong { 3.0 } else { 0.25 }
+  result = fit_with(log_of(draws), penalty)
+  (abilities, difficulties) = climb_slowly(draws, penalty)
+  expect result.is_converged
+  for Draw { climber, route, .. } in draws {
+    expect result.estimate(:climber, climber.name).is_near(abilities[Int(climber)], 0.00011)
+    expect result.estimate(:route, route.name).is_near(difficulties[Int(route)], 0.00011)
+  }
+}
+
+test "converges at the weakest and the strongest penalty" (draws: List<(Draw, u8)>) {
+  log = log_of(draws.flat_map(((draw, repeats)) => List.filled(Int(repeats) + 1, draw)))
+  result = fit_with(log, each(0.0001, F64.max_value()))
+  expect result.is_converged
+  expect result.estimates.all(estimate => estimate.is_finite())
+}
+
+test "converges on a long ladder, where each climber is one route better than the last" {
+  var log = List<Attempt>()
+  for rung in 0..300 {
+    log += [sent("{rung}", "{rung}"), fell("{rung}", "{rung + 1}")]
+  }
+
+  result = fit_with(log, each(0.0001, 0.25))
+  expect result.is_converged
+  expect result.estimate(:climber, "299") > result.estimate(:climber, "0")
+}
+
+test "recovers the abilities and difficulties that a log was drawn from" {
+  levels = [-2.0, -1.0, 0.0, 1.0, 2.0]
+  var rng = random.new(1), log = List<Attempt>()
+  for _ in 0..20_000 {
+    (climber, route) = (rng.below(5), rng.below(5))
+    is_success = rng.chance(chance(levels[climber], levels[route]))
+    log.push(Attempt { climber: "{climber}", route: "{route}", is_success })
+  }
+
+  result = fit_with(log, 0.25)
+  for i, level in levels {
+    expect result.estimate(each(Side.all), "{i}").is_near(level, 0.15)
+  }
+}
