@@ -1,0 +1,27 @@
+fn problem_with(rows: Str) -> Text {
+  _ = parse("grade,from\n{rows}") catch e { return e.message }
+  "no problem"
+}
+
+test "a grade runs from its own start up to the next one's" {
+  scale = parse("grade,from\n6a,-1.5\n6b,0\n6c,+0.25\n")
+  expect scale.label(-1.51) == "below 6a"
+  expect scale.label(-1.5) == "6a"
+  expect scale.label(-0.01) == "6a"
+  expect scale.label(0) == "6b"
+  expect scale.label(0.25) == "6c"
+  expect scale.label(1000) == "6c"
+}
+
+test "a scale that's ambiguous or empty is refused" {
+  expect problem_with("") == "there are no rows below the header"
+  expect problem_with(",0") == "line 2: the grade is blank"
+  expect problem_with("V0,0\nV0,1") == "line 3: the grade V0 is listed twice"
+  expect problem_with("V0,1\nV1,{each("1", "0.5")}")
+    == "line 3: V1 must begin above V0, which begins at 1.00"
+}
+
+test "a start that isn't a plain number is refused" {
+  expect problem_with("V0,{each("", "easy", "nan", "inf", "0.125", "99999999999999999999")}")
+    == "line 2: from must be a number with at most two decimal places"
+}
