@@ -2,6 +2,7 @@
 import ./sheet
 
 pub data Attempt { climber: Text, route: Text, is_success: Bool }
+pub Attempt is Ordered
 
 // A climber and a route are different things, even if they have the same name.
 pub type Side = climber | route
