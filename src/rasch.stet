@@ -10,7 +10,8 @@ import ./tallies { Tally }
 // told.
 pub type Penalty = F64 where it.is_finite() and it >= 0.0001, "must be at least 0.0001"
 
-pub data Settings { penalty: Penalty, max_iterations: Size }
+pub type IterationLimit = Int where it >= 1
+pub data Settings { penalty: Penalty, max_iterations: IterationLimit }
 
 // A fit has converged when no estimate is more than this many logits from the best one.
 const tolerance = 0.0001

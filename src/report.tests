@@ -1,6 +1,6 @@
 import ./samples { fell, sent }
 
-fn report_on(log: [Attempt], max_iterations: Size = 200) -> Report {
+fn report_on(log: [Attempt], max_iterations: rasch.IterationLimit = 200) -> Report {
   grades = scale.parse("grade,from\neasy,-1\nmiddling,0\nhard,1") catch e { panic("{e.message}") }
   of(log, grades, rasch.Settings { penalty: 0.25, max_iterations })
 }
