@@ -34,7 +34,25 @@ fn rank(group: [Attempt], settings: rasch.Settings) -> Ranking {
   }
 }
 
+spec fn is_rightly_flagged(rating: Rating, attempts: [Attempt], side: Side) -> Bool {
+  has_succeeded = attempts.any(each => each.name(side) == rating.name and each.is_success)
+  has_failed = attempts.any(each => each.name(side) == rating.name and not each.is_success)
+  match rating.tally.flag() {
+    some(:all_successes) => has_succeeded and not has_failed
+    some(:all_failures) => has_failed and not has_succeeded
+    none => has_succeeded and has_failed
+  }
+}
+
 fn rate(group: [Attempt], side: Side, fit: rasch.Fit) -> List<Rating> {
+  // Everyone in the group is rated, with their own tally.
+  claim every attempt in group {
+    any rating in result { rating.name == attempt.name(side) }
+  }
+
+  claim every rating in result { tallies.is_tally_of(rating.tally, group, side, rating.name) }
+  claim every rating in result { is_rightly_flagged(rating, group, side) }
+
   var ratings = tallies.by_name(group, side).map((name, tally) => {
     logits = Logits.from_float(fit.estimate(side, name), :half_even)
       else panic("the penalty keeps every estimate finite")

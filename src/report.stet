@@ -21,6 +21,22 @@ pub fn of(attempts: [Attempt], scale: Scale, settings: rasch.Settings) -> Report
   Report { text, is_converged }
 }
 
+pub proof fn shuffling_changes_nothing(
+  log: [Attempt],
+  shuffled: [Attempt],
+  scale: Scale,
+  settings: rasch.Settings,
+) {
+  require is_permutation(log, shuffled)
+
+  claim if of(log, scale, settings) returns first {
+    if of(shuffled, scale, settings) returns second { first == second }
+  }
+
+  prove log.size == shuffled.size
+  prove identical(log.sorted(), shuffled.sorted())
+}
+
 fn unlinked_warning(group_count: Int) -> Text {
   """
     The log falls into {group_count.with_commas()} groups, with no attempts linking them. Each is

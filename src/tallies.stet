@@ -25,6 +25,7 @@ pub spec fn is_tally_of(tally: Tally, attempts: [Attempt], side: Side, name: Str
 pub fn by_name(attempts: [Attempt], side: Side) -> Map<Text, Tally> {
   claim every attempt in attempts { result.has(attempt.name(side)) }
   claim every name, tally in result { is_tally_of(tally, attempts, side, name) }
+  claim every _, tally in result { tally.successes + tally.failures > 0 }
 
   var tallies = Map<Text, Tally>()
   for attempt in attempts {
