@@ -2,19 +2,99 @@
 import graph { UnionFind }
 import ./attempts { Attempt, Side }
 
+pub spec fn are_linked(a: Attempt, b: Attempt) -> Bool {
+  a.climber == b.climber or a.route == b.route
+}
+
 // Returns each group's attempts. The groups, and the attempts in each, keep the order of the log.
 pub fn split(attempts: [Attempt]) -> List<List<Attempt>> {
+  // No climber or route is in two groups.
+  claim every j in 0..result.size {
+    every i in 0..j {
+      every a in result[i] {
+        every b in result[j] { not are_linked(a, b) }
+      }
+    }
+  }
+
+  // No group could be split further without breaking a link.
+  claim every other: List<Size> {
+    if keeps_links_together(other, attempts) {
+      every group in result { has_one_label(group, other, attempts) }
+    }
+  }
+
+  // No attempt is lost or repeated.
+  claim every wanted: Attempt {
+    result.sum(group => group.count_of(wanted)) == attempts.count_of(wanted)
+  }
+
+  label_of = labels(attempts)
   var groups = Map<Size, List<Attempt>>()
-  for i, label in labels(attempts) { groups.get_or_insert(label, []).push(attempts[i]) }
+  for i, attempt in attempts {
+    invariant every label, group in groups {
+      every member in group {
+        any k in 0..i { attempts[k] == member and label_of[k] == label }
+      }
+    }
+
+    invariant every wanted: Attempt {
+      groups.values().sum(group => group.count_of(wanted)) == attempts[..i].count_of(wanted)
+    }
+
+    groups.get_or_insert(label_of[i], []).push(attempt)
+  }
+
   groups.values()
+}
+
+spec fn keeps_links_together(labels: [Size], attempts: [Attempt]) -> Bool {
+  labels.size == attempts.size and every i in 0..attempts.size {
+    every j in 0..attempts.size {
+      if are_linked(attempts[i], attempts[j]) { labels[i] == labels[j] }
+    }
+  }
+}
+
+spec fn has_one_label(group: [Attempt], labels: [Size], attempts: [Attempt]) -> Bool {
+  labels.size == attempts.size and every i in 0..attempts.size {
+    every j in 0..attempts.size {
+      if group.has(attempts[i]) and group.has(attempts[j]) { labels[i] == labels[j] }
+    }
+  }
 }
 
 // Gives two attempts the same label if a chain of shared climbers and routes leads between them.
 fn labels(attempts: [Attempt]) -> List<Size> {
+  claim keeps_links_together(result, attempts)
+
+  // Only then: attempts with one label can't be parted without breaking a link.
+  claim every other: List<Size> {
+    if keeps_links_together(other, attempts) {
+      every i in 0..attempts.size {
+        every j in 0..attempts.size {
+          if result[i] == result[j] { other[i] == other[j] }
+        }
+      }
+    }
+  }
+
   same_climber = first_with_same_name(attempts, :climber)
   same_route = first_with_same_name(attempts, :route)
   var sets = UnionFind.new()
   for i in 0..attempts.size {
+    invariant every k in 0..i {
+      sets.smallest_in_set(k) == sets.smallest_in_set(same_climber[k])
+        and sets.smallest_in_set(k) == sets.smallest_in_set(same_route[k])
+    }
+
+    invariant every k in 0..attempts.size { 0 <= sets.smallest_in_set(k) < attempts.size }
+    invariant every other: List<Size> {
+      if keeps_links_together(other, attempts) {
+        every k in 0..attempts.size { other[k] == other[sets.smallest_in_set(k)] }
+      }
+    }
+
     _ = sets.union(i, same_climber[i])
     _ = sets.union(i, same_route[i])
   }
@@ -24,7 +104,25 @@ fn labels(attempts: [Attempt]) -> List<Size> {
 
 // For each attempt, returns the position of the first one that has the same name on this side.
 fn first_with_same_name(attempts: [Attempt], side: Side) -> List<Size> {
+  claim result.size == attempts.size
+  claim every i, at in result {
+    at <= i and attempts[at].name(side) == attempts[i].name(side)
+  }
+
+  claim every i in 0..attempts.size {
+    every j in 0..attempts.size {
+      if attempts[i].name(side) == attempts[j].name(side) { result[i] == result[j] }
+    }
+  }
+
   var first = Map<Text, Size>(), positions = List<Size>()
-  for i, attempt in attempts { positions.push(first.get_or_insert(attempt.name(side), i)) }
+  for i, attempt in attempts {
+    invariant positions.size == i
+    invariant every name, at in first { at < i and attempts[at].name(side) == name }
+    invariant every k, at in positions { at <= k and first.get(attempts[k].name(side)) == at }
+
+    positions.push(first.get_or_insert(attempt.name(side), i))
+  }
+
   positions
 }
