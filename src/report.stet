@@ -33,7 +33,6 @@ pub proof fn shuffling_changes_nothing(
     if of(shuffled, scale, settings) returns second { first == second }
   }
 
-  prove log.size == shuffled.size
   prove identical(log.sorted(), shuffled.sorted())
 }
 
