@@ -1,0 +1,29 @@
+#!/bin/sh
+# Runs the built program, $PROGRAM, on a million attempts from two gyms that share nobody.
+set -eu
+
+printf 'grade,from\neasy,-3\nmiddling,-1\nhard,1\n' > scale.csv
+
+# Each name ends in the level, from -2 to 2, that its outcomes are drawn from.
+awk 'BEGIN {
+  srand(1)
+  for (n = 0; n < 1000000; n++) {
+    gym = n % 2 ? "north" : "south"
+    climber = int(rand() * 5000); ability = climber % 5 - 2
+    route = int(rand() * 100); difficulty = route % 5 - 2
+    outcome = rand() < 1 / (1 + exp(difficulty - ability)) ? "success" : "failure"
+    printf "%s-climber-%d %d,%s-route-%d %d,%s\n", gym, climber, ability, gym, route, difficulty, outcome
+  }
+}' > rows
+
+{ echo climber,route,outcome; cat rows; } | "$PROGRAM" - --scale scale.csv > report
+grep -qF 'Fitted 1,000,000 attempts with penalty 0.25. The fit converged.' report
+grep -qF 'The log falls into 2 groups' report
+[ "$(grep -c 'group: 5,000 climbers, 100 routes, converged' report)" = 2 ]
+
+# With 5,000 attempts on each route, its difficulty comes out close to its level.
+awk '$1 ~ /-route-/ { routes++; if (($4 - $2) ^ 2 > 0.25 ^ 2) { print "too far off: " $0; bad = 1 } }
+  END { exit bad || routes != 200 }' report
+
+{ echo climber,route,outcome; LC_ALL=C sort -r rows; } | "$PROGRAM" - --scale scale.csv > reordered
+cmp report reordered
