@@ -48,6 +48,7 @@ pub fn split(attempts: [Attempt]) -> List<List<Attempt>> {
   groups.values()
 }
 
+// A list of labels, one for each attempt, stands for any way of dividing up the log.
 spec fn keeps_links_together(labels: [Size], attempts: [Attempt]) -> Bool {
   labels.size == attempts.size and every i in 0..attempts.size {
     every j in 0..attempts.size {
@@ -68,7 +69,7 @@ spec fn has_one_label(group: [Attempt], labels: [Size], attempts: [Attempt]) -> 
 fn labels(attempts: [Attempt]) -> List<Size> {
   claim keeps_links_together(result, attempts)
 
-  // Only then: attempts with one label can't be parted without breaking a link.
+  // Attempts that share a label can't be parted without breaking a link.
   claim every other: List<Size> {
     if keeps_links_together(other, attempts) {
       every i in 0..attempts.size {
