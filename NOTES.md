@@ -19,3 +19,15 @@
 5. A grade is the one that the scale gives the estimate beside it, so a higher estimate never gets
    a lower grade.
 6. Every attempt counts once. A row that can't be understood stops the run, and is never skipped.
+
+## Other rules
+- Spaces around a cell are dropped, and the two Unicode spellings of an accented letter are one.
+  Otherwise names have to match exactly, so "Ann" and "ann" are two climbers.
+- Case doesn't matter in a column's name or an outcome.
+- A climber and a route with the same name are unrelated.
+- A file with no rows, a blank name, and a scale with a repeated grade or a `from` that doesn't rise
+  are refused.
+- Estimates are rounded to two places before they're graded and ranked. Ties go by name.
+- Names sort by code point, so capitals come first. A group is called after the climber whose name
+  sorts first, and groups are printed in that order.
+- A control character in a name is printed as U+FFFD.
