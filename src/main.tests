@@ -39,6 +39,16 @@ test "a weaker penalty lets a perfect record go further" with scenarios {
   })
 }
 
+// 3.92 solves 0.0001x = 1 - logistic(2x). A fit that stops early prints 3.91.
+test "the weakest penalty is accepted, and its estimate is right to the last place" with scenarios {
+  with_tool(() => {
+    result = run_command("log.csv --scale scale.csv --penalty 0.0001")
+    expect result.exit_code == 0
+    expect result.stdout.starts_with("Fitted 1 attempt with penalty 0.0001. The fit converged.")
+    expect result.stdout.contains("Ann      V2        3.92")
+  })
+}
+
 test "a fit that doesn't converge is printed, and exits with 1" with scenarios {
   with_tool(() => {
     result = run_command("log.csv --scale scale.csv --max-iterations 1")

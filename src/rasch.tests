@@ -67,6 +67,83 @@ test "agrees with plain gradient ascent" (draws: List<Draw>, is_strong: Bool) {
   }
 }
 
+// README.md promises this accuracy, at any penalty. It's written out so that it can't follow a
+// change to `tolerance`.
+const promised_accuracy = 0.0001
+
+// With one climber and one route, the best difficulty is minus the best ability. Bisection finds
+// the ability at which the penalty's pull balances the attempts'.
+fn best_lone_ability(successes: Int, failures: Int, penalty: F64) -> F64 {
+  var low = -20.0, high = 20.0
+  for _ in 0..60 {
+    middle = (low + high) / 2.0
+    surprise = F64(successes) - F64(successes + failures) * chance(middle, -middle)
+    if surprise > penalty * middle { low = middle } else { high = middle }
+  }
+
+  low
+}
+
+// A one-sided record at a weak penalty is the hard case: the cost is so flat that the gradient is
+// tiny while the estimates are still far off.
+test "a converged fit of one pairing is as accurate as promised, however weak the penalty" {
+  (successes, failures) = each((1, 0), (0, 1), (3, 1), (1, 500), (500, 0))
+  log = List.filled(successes, sent("Ann", "Roof")) + List.filled(failures, fell("Ann", "Roof"))
+
+  // The last step often lands far inside the tolerance, so it takes many penalties to find its
+  // edge.
+  var penalty: Penalty = 0.0001
+  while penalty < 10_000.0 {
+    best = best_lone_ability(successes, failures, penalty)
+    result = fit_with(log, penalty)
+    expect result.is_converged
+    expect result.estimate(:climber, "Ann").is_near(best, promised_accuracy)
+    expect result.estimate(:route, "Roof").is_near(-best, promised_accuracy)
+    penalty *= 1.5
+  }
+}
+
+// Returns the slope of the penalized log-likelihood in one estimate, an attempt at a time.
+fn slope_at(result: Fit, log: [Attempt], penalty: F64, side: Side, name: Str) -> F64 {
+  var slope = -penalty * result.estimate(side, name)
+  for attempt in log.filter(attempt => attempt.name(side) == name) {
+    outcome = if attempt.is_success { 1.0 } else { 0.0 }
+    surprise = outcome
+      - chance(result.estimate(:climber, attempt.climber), result.estimate(:route, attempt.route))
+    slope += if side == :climber { surprise } else { -surprise }
+  }
+
+  slope
+}
+
+// Gradient ascent is too slow to be the model at a weak penalty. But at the estimate that's
+// furthest from its best value, the slope is at least the penalty times that distance.
+test "no iteration limit lets a fit claim to converge too early" (draws: List<Draw>, limit: u8) {
+  log = log_of(draws)
+  penalty: Penalty = each(0.0001, 0.003, 0.25, 50.0)
+  max_iterations = 1 + Int(limit) % 30
+  result = fit(log, Settings { penalty, max_iterations })
+  expect result.estimates.all(estimate => estimate.is_finite())
+  if result.is_converged {
+    expect result.iterations <= max_iterations
+    for attempt in log {
+      for side in Side.all {
+        slope = slope_at(result, log, penalty, side, attempt.name(side))
+        expect slope.abs() / penalty <= promised_accuracy
+      }
+    }
+  } else {
+    expect result.iterations == max_iterations
+  }
+}
+
+test "a fit that converges on its last iteration has converged" {
+  log = [sent("Ann", "Roof")]
+  needed = fit_with(log, 0.25).iterations
+  expect fit(log, Settings { penalty: 0.25, max_iterations: needed }).is_converged
+  expect not fit(log, Settings { penalty: 0.25, max_iterations: needed - 1 }).is_converged
+}
+
 test "converges at the weakest and the strongest penalty" (draws: List<(Draw, u8)>) {
   log = log_of(draws.flat_map(((draw, repeats)) => List.filled(Int(repeats) + 1, draw)))
   result = fit_with(log, each(0.0001, F64.max_value()))
