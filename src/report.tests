@@ -1,4 +1,4 @@
-import ./samples { fell, sent }
+import ./samples { Draw, fell, log_of, sent }
 
 fn report_on(log: [Attempt], max_iterations: rasch.IterationLimit = 200) -> Report {
   grades = scale.parse("grade,from\neasy,-1\nmiddling,0\nhard,1") catch e { panic("{e.message}") }
@@ -61,4 +61,103 @@ test "a name can't start a line of its own, or control the terminal" {
   text = report_on([sent("A\n\u{1b}[2J", "B\n\u{1b}[2J")]).text
   expect not text.contains("\u{1b}")
   expect text.lines().size == report_on([sent("A", "B")]).text.lines().size
+}
+
+// Neither table's order is that of its names, forward or backward.
+test "a table runs from the highest estimate to the lowest, under a heading that counts its rows" {
+  log = [
+    sent("Di", "Arete"),
+    sent("Di", "Roof"),
+    sent("Cy", "Arete"),
+    fell("Cy", "Roof"),
+    sent("Bo", "Arete"),
+    fell("Bo", "Roof"),
+    fell("Ann", "Arete"),
+    fell("Ann", "Roof"),
+    sent("Ann", "Slab"),
+  ]
+  expect report_on(log).text == """
+    Fitted 9 attempts with penalty 0.25. The fit converged.
+
+    == Ann's group: 4 climbers, 3 routes, converged after 6 iterations ==
+
+    Climber  Grade     Ability  Successes
+    Di       hard         1.73     2 of 2  always succeeded: grade set mostly by the penalty
+    Bo       middling     0.12     1 of 2
+    Cy       middling     0.12     1 of 2
+    Ann      easy        -0.89     1 of 3
+
+    Route  Grade       Difficulty  Successes
+    Roof   hard              1.14     1 of 4
+    Arete  easy             -0.77     3 of 4
+    Slab   below easy       -1.45     1 of 1  every attempt succeeded: grade set mostly by the penalty
+
+    """
+}
+
+// The report as a reader takes it in. No generated name has a space, so a row's cells are its
+// words.
+data PrintedGroup { heading: Text, climbers: List<Text>, routes: List<Text> }
+
+fn read_groups(text: Str) -> List<PrintedGroup> {
+  paragraphs = text.split_text("\n\n").map(paragraph => paragraph.lines().map(single_spaced))
+  var groups = List<PrintedGroup>()
+  for i, lines in paragraphs {
+    if not lines[0].starts_with("==") { continue }
+
+    groups.push(PrintedGroup {
+      heading: lines[0],
+      climbers: paragraphs[i + 1],
+      routes: paragraphs[i + 2],
+    })
+  }
+
+  groups
+}
+
+fn single_spaced(line: Str) -> Text { line.words().list().join(" ") }
+
+// The slow model of a row. It takes the counts and the flag from the log, and knows the test's
+// scale.
+fn expected_row(rating: Rating, side: Side, log: [Attempt]) -> Text {
+  own = log.filter(attempt => attempt.name(side) == rating.name)
+  successes = own.count(attempt => attempt.is_success)
+  grade = match rating.logits.units {
+    -100..=-1 => "easy"
+    0..=99 => "middling"
+    else => if rating.logits > 0 { "hard" } else { "below easy" }
+  }
+
+  cells = "{rating.name} {grade} {rating.logits} {successes} of {own.size}"
+  if 0 < successes < own.size { return cells }
+
+  how_often = if side == :climber { "always" } else { "every attempt" }
+  outcome = if successes > 0 { "succeeded" } else { "failed" }
+  "{cells} {how_often} {outcome}: grade set mostly by the penalty"
+}
+
+fn expected_group(ranking: Ranking, log: [Attempt]) -> PrintedGroup {
+  parts = [
+    ranking.climbers.size.with_noun("climber", "climbers"),
+    ranking.routes.size.with_noun("route", "routes"),
+    "{if ranking.is_converged { "" } else { "NOT " }}converged after "
+      + ranking.iterations.with_noun("iteration", "iterations"),
+  ]
+  PrintedGroup {
+    heading: "== {ranking.first_climber}'s group: {parts.join(", ")} ==",
+    climbers: ["Climber Grade Ability Successes"]
+      + ranking.climbers.map(rating => expected_row(rating, :climber, log)),
+    routes: ["Route Grade Difficulty Successes"]
+      + ranking.routes.map(rating => expected_row(rating, :route, log)),
+  }
+}
+
+test "every group, grade, count and flag is printed in its place" (draws: List<Draw>) {
+  (log, max_iterations) = (log_of(draws), each(4, 200))
+  rankings = ratings.rank_groups(log, rasch.Settings { penalty: 0.25, max_iterations })
+  report = report_on(log, max_iterations)
+  expect read_groups(report.text) == rankings.map(ranking => expected_group(ranking, log))
+  expect report.text.contains("falls into {rankings.size} groups") == (rankings.size > 1)
+  expect report.is_converged == not report.text.contains("NOT converged")
+  expect report.is_converged == report.text.lines()[0].ends_with("The fit converged.")
 }
