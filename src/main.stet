@@ -50,6 +50,19 @@ fn make_report(options: Options) -> report.Report {
 }
 
 fn main() -> u8 {
+  claim cli.read called
+  claim after cli.read(_, _, _, _, _) returned _ { make_report called }
+
+  // The codes are README.md's, and are written out so that they check the constants too.
+  claim if make_report failed _ { result == 2 and io.with_stdout never called }
+  claim every make_report(_) returned made {
+    if io.with_stdout failed _ {
+      result == 3
+    } else {
+      io.printed() == made.text.bytes and result == if made.is_converged { 0 } else { 1 }
+    }
+  }
+
   options = cli.read<Options>("routegrade") catch e { return cli.report(e) }
   result = make_report(options) catch e {
     return io.report(exit_bad_input, "routegrade: {system.unquoted_line(e.message)}")

@@ -28,6 +28,16 @@ expect_text out 'Ann      V1        0.74'
 expect_exit 1 "$PROGRAM" log.csv --scale scale.csv --max-iterations 1
 expect_text out 'did NOT converge'
 
+# A report that's lost is an error, whether or not the fit converged.
+with_full_disk() { "$@" > /dev/full; }
+with_no_output() { "$@" >&-; }
+for lose_output in with_full_disk with_no_output; do
+  for iterations in 200 1; do
+    expect_exit 3 $lose_output "$PROGRAM" log.csv --scale scale.csv --max-iterations $iterations
+    expect_text err 'the report is incomplete'
+  done
+done
+
 expect_exit 2 "$PROGRAM" missing --scale scale.csv
 expect_text err 'no such file or folder'
 
