@@ -6,6 +6,21 @@ pub spec fn are_linked(a: Attempt, b: Attempt) -> Bool {
   a.climber == b.climber or a.route == b.route
 }
 
+// True if `subset` is taken from the log, and has no link to the rest of it.
+pub spec fn stands_apart(subset: [Attempt], log: [Attempt]) -> Bool {
+  every member in subset {
+    log.has(member) and every other in log {
+      if are_linked(member, other) { subset.has(other) }
+    }
+  }
+}
+
+pub spec fn is_inside_or_outside(group: [Attempt], subset: [Attempt]) -> Bool {
+  every a in group {
+    every b in group { subset.has(a) == subset.has(b) }
+  }
+}
+
 // Returns each group's attempts. The groups, and the attempts in each, keep the order of the log.
 pub fn split(attempts: [Attempt]) -> List<List<Attempt>> {
   // No climber or route is in two groups.
@@ -29,6 +44,22 @@ pub fn split(attempts: [Attempt]) -> List<List<Attempt>> {
     result.sum(group => group.count_of(wanted)) == attempts.count_of(wanted)
   }
 
+  // The same rules in a form that doesn't depend on positions, and so holds for any order of the
+  // log.
+  claim every attempt in attempts {
+    any group in result { group.has(attempt) }
+  }
+
+  claim every group in result { group.size > 0 and stands_apart(group, attempts) }
+  claim every subset: List<Attempt> {
+    if stands_apart(subset, attempts) {
+      every group in result { is_inside_or_outside(group, subset) }
+    }
+  }
+
+  // A group has its attempts as often as the log does, and in the same order.
+  claim every group in result { group == attempts.filter(attempt => group.has(attempt)) }
+
   label_of = labels(attempts)
   var groups = Map<Size, List<Attempt>>()
   for i, attempt in attempts {
@@ -42,10 +73,36 @@ pub fn split(attempts: [Attempt]) -> List<List<Attempt>> {
       groups.values().sum(group => group.count_of(wanted)) == attempts[..i].count_of(wanted)
     }
 
+    invariant every k in 0..i {
+      groups.get(label_of[k]) is some(group) and group.has(attempts[k])
+    }
+
+    invariant every _, group in groups { group.size > 0 }
+    invariant every label, group in groups {
+      group == attempts[..i].filter(each => has_label(each, label, attempts, label_of))
+    }
+
     groups.get_or_insert(label_of[i], []).push(attempt)
   }
 
+  prove every subset: List<Attempt> {
+    if stands_apart(subset, attempts) {
+      every i in 0..attempts.size {
+        every j in 0..attempts.size {
+          if label_of[i] == label_of[j] { subset.has(attempts[i]) == subset.has(attempts[j]) }
+        }
+      }
+    }
+  } by {
+    prove keeps_links_together(attempts.map(attempt => Size(Int(subset.has(attempt)))), attempts)
+  }
+
   groups.values()
+}
+
+spec fn has_label(attempt: Attempt, label: Int, attempts: [Attempt], labels: [Size]) -> Bool {
+  labels.size == attempts.size
+    and any k in 0..attempts.size { attempts[k] == attempt and labels[k] == label }
 }
 
 // A list of labels, one for each attempt, stands for any way of dividing up the log.
