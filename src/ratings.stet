@@ -5,6 +5,8 @@ import ./rasch
 import ./scale { Logits }
 import ./tallies { Tally }
 
+part proofs/ratings
+
 pub data Rating { name: Text, logits: Logits, tally: Tally }
 
 // Both lists go from the highest estimate to the lowest, with ties in order of name.
@@ -16,21 +18,33 @@ pub data Ranking {
   iterations: Size,
 }
 
-// Returns the groups in order of their first climbers' names, which says nothing of their strength.
-pub fn rank_groups(attempts: [Attempt], settings: rasch.Settings) -> List<Ranking> {
-  // Float sums depend on their order, so sorting is what makes a shuffle change no bit.
-  groups.split(attempts.sorted()).map(group => rank(group, settings))
+spec fn lists(ratings: [Rating], name: Str) -> Bool {
+  any rating in ratings { rating.name == name }
 }
 
-// Each group has a fit of its own, so that not even its convergence depends on another.
-fn rank(group: [Attempt], settings: rasch.Settings) -> Ranking {
-  fit = rasch.fit(group, settings)
-  Ranking {
-    first_climber: group[0].climber,
-    climbers: rate(group, :climber, fit),
-    routes: rate(group, :route, fit),
-    is_converged: fit.is_converged,
-    iterations: fit.iterations,
+spec fn has_no_repeats(ratings: [Rating]) -> Bool { ratings.all_distinct(rating => rating.name) }
+
+spec fn share_no_name(these: [Rating], those: [Rating]) -> Bool {
+  every rating in these { not lists(those, rating.name) }
+}
+
+// True if the attempts of the ranking's climbers are all in `subset`, or none of them is.
+spec fn stays_together(ranking: Ranking, subset: [Attempt], log: [Attempt]) -> Bool {
+  every a in log {
+    every b in log {
+      if lists(ranking.climbers, a.climber) and lists(ranking.climbers, b.climber) {
+        subset.has(a) == subset.has(b)
+      }
+    }
+  }
+}
+
+// No flag is right for a name that has no attempts, so this also says that every name is in the
+// log.
+spec fn has_true_records(ratings: [Rating], log: [Attempt], side: Side) -> Bool {
+  every rating in ratings {
+    tallies.is_tally_of(rating.tally, log, side, rating.name)
+      and is_rightly_flagged(rating, log, side)
   }
 }
 
@@ -44,6 +58,87 @@ spec fn is_rightly_flagged(rating: Rating, attempts: [Attempt], side: Side) -> B
   }
 }
 
+// Returns the groups in order of their first climbers' names, which says nothing of their strength.
+pub fn rank_groups(attempts: [Attempt], settings: rasch.Settings) -> List<Ranking> {
+  // Every climber and route is listed, and the two in each attempt are in the same group.
+  claim every attempt in attempts {
+    any ranking in result {
+      lists(ranking.climbers, attempt.climber) and lists(ranking.routes, attempt.route)
+    }
+  }
+
+  // Nobody is listed twice, in one group or in two.
+  claim every ranking in result {
+    has_no_repeats(ranking.climbers) and has_no_repeats(ranking.routes)
+  }
+
+  claim every j in 0..result.size {
+    every i in 0..j {
+      share_no_name(result[i].climbers, result[j].climbers)
+        and share_no_name(result[i].routes, result[j].routes)
+    }
+  }
+
+  // No group reaches across a gap that no attempt links.
+  claim every subset: List<Attempt> {
+    if groups.stands_apart(subset, attempts) {
+      every ranking in result { stays_together(ranking, subset, attempts) }
+    }
+  }
+
+  // The counts and the flags are those of the whole log.
+  claim every ranking in result {
+    has_true_records(ranking.climbers, attempts, :climber)
+      and has_true_records(ranking.routes, attempts, :route)
+  }
+
+  // Float sums depend on their order, so sorting is what makes a shuffle change no bit.
+  log = attempts.sorted()
+  split = groups.split(log)
+  rankings = split.map(group => rank(group, settings))
+  proof {
+    same_members(log, attempts)
+    prove every i, ranking in rankings { is_ranking_of(ranking, split[i]) }
+    prove every group in split { is_group_of(group, log) }
+    everyone_is_listed(rankings, split, log)
+    groups_share_no_name(rankings, split)
+    prove every subset: List<Attempt> {
+      if groups.stands_apart(subset, attempts) {
+        every i, ranking in rankings { stays_together(ranking, subset, attempts) }
+      }
+    } by {
+      prove groups.stands_apart(subset, log)
+      prove every i, ranking in rankings { stays_together(ranking, subset, attempts) } by {
+        ranking_stays_together(ranking, split[i], subset, log, attempts)
+      }
+    }
+
+    prove every i, ranking in rankings {
+      has_true_records(ranking.climbers, attempts, :climber)
+        and has_true_records(ranking.routes, attempts, :route)
+    } by {
+      records_hold_of_whole_log(ranking.climbers, :climber, split[i], log, attempts)
+      records_hold_of_whole_log(ranking.routes, :route, split[i], log, attempts)
+    }
+  }
+
+  rankings
+}
+
+// Each group has a fit of its own, so that not even its convergence depends on another.
+fn rank(group: [Attempt], settings: rasch.Settings) -> Ranking {
+  claim is_ranking_of(result, group)
+
+  fit = rasch.fit(group, settings)
+  Ranking {
+    first_climber: group[0].climber,
+    climbers: rate(group, :climber, fit),
+    routes: rate(group, :route, fit),
+    is_converged: fit.is_converged,
+    iterations: fit.iterations,
+  }
+}
+
 fn rate(group: [Attempt], side: Side, fit: rasch.Fit) -> List<Rating> {
   // Everyone in the group is rated, with their own tally.
   claim every attempt in group {
@@ -52,6 +147,13 @@ fn rate(group: [Attempt], side: Side, fit: rasch.Fit) -> List<Rating> {
 
   claim every rating in result { tallies.is_tally_of(rating.tally, group, side, rating.name) }
   claim every rating in result { is_rightly_flagged(rating, group, side) }
+
+  // Nobody else is, and nobody is rated twice.
+  claim every rating in result {
+    any attempt in group { rating.name == attempt.name(side) }
+  }
+
+  claim has_no_repeats(result)
 
   var ratings = tallies.by_name(group, side).map((name, tally) => {
     logits = Logits.from_float(fit.estimate(side, name), :half_even)

@@ -1,0 +1,153 @@
+// Lemmas that carry what's known of each group over to the whole log.
+part of ratings
+
+spec fn rates_everyone_once(ratings: [Rating], group: [Attempt], side: Side) -> Bool {
+  has_no_repeats(ratings)
+    and has_true_records(ratings, group, side)
+    and (every attempt in group { lists(ratings, attempt.name(side)) })
+    and (every rating in ratings {
+      any attempt in group { rating.name == attempt.name(side) }
+    })
+}
+
+spec fn is_ranking_of(ranking: Ranking, group: [Attempt]) -> Bool {
+  opaque
+  rates_everyone_once(ranking.climbers, group, :climber)
+    and rates_everyone_once(ranking.routes, group, :route)
+}
+
+spec fn is_group_of(group: [Attempt], log: [Attempt]) -> Bool {
+  opaque
+  groups.stands_apart(group, log) and group == log.filter(attempt => group.has(attempt))
+}
+
+proof fn same_members(sorted: [Attempt], log: [Attempt]) {
+  require is_permutation(sorted, log)
+
+  claim every attempt in log { sorted.has(attempt) }
+  claim every attempt in sorted { log.has(attempt) }
+}
+
+proof fn everyone_is_listed(rankings: [Ranking], split: [List<Attempt>], log: [Attempt]) {
+  require rankings.size == split.size,
+    every i, ranking in rankings { is_ranking_of(ranking, split[i]) }
+  require every attempt in log {
+    any group in split { group.has(attempt) }
+  }
+
+  claim every attempt in log {
+    any ranking in rankings {
+      lists(ranking.climbers, attempt.climber) and lists(ranking.routes, attempt.route)
+    }
+  } by {
+    if split.find_where(group => group.has(attempt)) is some(i) {
+      prove is_ranking_of(rankings[i], split[i])
+      prove lists(rankings[i].climbers, attempt.climber)
+        and lists(rankings[i].routes, attempt.route)
+    }
+  }
+}
+
+proof fn groups_share_no_name(rankings: [Ranking], split: [List<Attempt>]) {
+  require rankings.size == split.size,
+    every i, ranking in rankings { is_ranking_of(ranking, split[i]) }
+  require every j in 0..split.size {
+    every i in 0..j {
+      every a in split[i] {
+        every b in split[j] { not groups.are_linked(a, b) }
+      }
+    }
+  }
+
+  claim every j in 0..rankings.size {
+    every i in 0..j {
+      share_no_name(rankings[i].climbers, rankings[j].climbers)
+        and share_no_name(rankings[i].routes, rankings[j].routes)
+    }
+  }
+}
+
+proof fn ranking_stays_together(
+  ranking: Ranking,
+  group: [Attempt],
+  subset: [Attempt],
+  sorted: [Attempt],
+  log: [Attempt],
+) {
+  require is_ranking_of(ranking, group), is_group_of(group, sorted)
+  require every attempt in log { sorted.has(attempt) }
+  require groups.is_inside_or_outside(group, subset)
+
+  claim stays_together(ranking, subset, log)
+
+  prove every attempt in log {
+    if lists(ranking.climbers, attempt.climber) { group.has(attempt) }
+  }
+}
+
+proof fn records_hold_of_whole_log(
+  ratings: [Rating],
+  side: Side,
+  group: [Attempt],
+  sorted: [Attempt],
+  log: [Attempt],
+) {
+  require is_permutation(sorted, log), is_group_of(group, sorted)
+  require rates_everyone_once(ratings, group, side)
+
+  claim has_true_records(ratings, log, side)
+
+  prove every rating in ratings {
+    tallies.is_tally_of(rating.tally, log, side, rating.name)
+      and is_rightly_flagged(rating, log, side)
+  } by {
+    prove every attempt in sorted {
+      if attempt.name(side) == rating.name { group.has(attempt) }
+    }
+
+    filter_keeps_tally(rating.tally, side, rating.name, group, sorted)
+    prove tallies.is_tally_of(rating.tally, log, side, rating.name)
+    prove rating.tally.successes + rating.tally.failures > 0
+    true_tally_is_rightly_flagged(rating, log, side)
+  }
+}
+
+proof fn filter_keeps_tally(tally: Tally, side: Side, name: Str, group: [Attempt], log: [Attempt]) {
+  require every attempt in log {
+    if attempt.name(side) == name { group.has(attempt) }
+  }
+
+  require tallies.is_tally_of(tally, log.filter(attempt => group.has(attempt)), side, name)
+
+  claim tallies.is_tally_of(tally, log, side, name)
+
+  filter_keeps_count(
+    log,
+    attempt => group.has(attempt),
+    each => each.name(side) == name and each.is_success,
+  )
+  filter_keeps_count(
+    log,
+    attempt => group.has(attempt),
+    each => each.name(side) == name and not each.is_success,
+  )
+}
+
+proof fn filter_keeps_count(
+  log: [Attempt],
+  is_kept: fn(Attempt) -> Bool,
+  is_counted: fn(Attempt) -> Bool,
+) {
+  require every attempt in log {
+    if is_counted(attempt) { is_kept(attempt) }
+  }
+
+  claim log.filter(is_kept).count(is_counted) == log.count(is_counted)
+}
+
+proof fn true_tally_is_rightly_flagged(rating: Rating, log: [Attempt], side: Side) {
+  require tallies.is_tally_of(rating.tally, log, side, rating.name)
+  require rating.tally.successes + rating.tally.failures > 0
+
+  claim is_rightly_flagged(rating, log, side)
+}
