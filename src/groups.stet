@@ -21,6 +21,13 @@ pub spec fn is_inside_or_outside(group: [Attempt], subset: [Attempt]) -> Bool {
   }
 }
 
+// True if the first of `early`'s attempts comes before the first of `late`'s.
+pub spec fn starts_before(early: [Attempt], late: [Attempt], log: [Attempt]) -> Bool {
+  early.size > 0 and late.size > 0 and any j in 0..log.size {
+    log[j] == late[0] and any i in 0..j { log[i] == early[0] }
+  }
+}
+
 // Returns each group's attempts. The groups, and the attempts in each, keep the order of the log.
 pub fn split(attempts: [Attempt]) -> List<List<Attempt>> {
   // No climber or route is in two groups.
@@ -60,6 +67,11 @@ pub fn split(attempts: [Attempt]) -> List<List<Attempt>> {
   // A group has its attempts as often as the log does, and in the same order.
   claim every group in result { group == attempts.filter(attempt => group.has(attempt)) }
 
+  // The groups are in the order of their first attempts.
+  claim every j in 0..result.size {
+    every i in 0..j { starts_before(result[i], result[j], attempts) }
+  }
+
   label_of = labels(attempts)
   var groups = Map<Size, List<Attempt>>()
   for i, attempt in attempts {
@@ -80,6 +92,12 @@ pub fn split(attempts: [Attempt]) -> List<List<Attempt>> {
     invariant every _, group in groups { group.size > 0 }
     invariant every label, group in groups {
       group == attempts[..i].filter(each => has_label(each, label, attempts, label_of))
+    }
+
+    invariant every later in 0..groups.size {
+      every earlier in 0..later {
+        starts_before(groups.values()[earlier], groups.values()[later], attempts)
+      }
     }
 
     groups.get_or_insert(label_of[i], []).push(attempt)

@@ -58,6 +58,20 @@ spec fn is_rightly_flagged(rating: Rating, attempts: [Attempt], side: Side) -> B
   }
 }
 
+spec fn is_highest_first(ratings: [Rating]) -> Bool {
+  every j in 0..ratings.size {
+    every i in 0..j {
+      ratings[i].logits > ratings[j].logits
+        or (ratings[i].logits == ratings[j].logits and ratings[i].name < ratings[j].name)
+    }
+  }
+}
+
+spec fn is_named_after_first_climber(ranking: Ranking) -> Bool {
+  lists(ranking.climbers, ranking.first_climber)
+    and every rating in ranking.climbers { ranking.first_climber <= rating.name }
+}
+
 // Returns the groups in order of their first climbers' names, which says nothing of their strength.
 pub fn rank_groups(attempts: [Attempt], settings: rasch.Settings) -> List<Ranking> {
   // Every climber and route is listed, and the two in each attempt are in the same group.
@@ -92,6 +106,16 @@ pub fn rank_groups(attempts: [Attempt], settings: rasch.Settings) -> List<Rankin
       and has_true_records(ranking.routes, attempts, :route)
   }
 
+  // Each list is in order of estimate, but the groups' order depends on nothing but names.
+  claim every ranking in result {
+    is_highest_first(ranking.climbers) and is_highest_first(ranking.routes)
+  }
+
+  claim every ranking in result { is_named_after_first_climber(ranking) }
+  claim every j in 0..result.size {
+    every i in 0..j { result[i].first_climber < result[j].first_climber }
+  }
+
   // Float sums depend on their order, so sorting is what makes a shuffle change no bit.
   log = attempts.sorted()
   split = groups.split(log)
@@ -102,6 +126,13 @@ pub fn rank_groups(attempts: [Attempt], settings: rasch.Settings) -> List<Rankin
     prove every group in split { is_group_of(group, log) }
     everyone_is_listed(rankings, split, log)
     groups_share_no_name(rankings, split)
+    prove every i, ranking in rankings { ranking.first_climber == split[i][0].climber }
+    prove is_by_climber(log)
+    prove every i, ranking in rankings { is_named_after_first_climber(ranking) } by {
+      first_attempt_has_first_climber(ranking, split[i], log)
+    }
+
+    groups_are_in_order(rankings, split, log)
     prove every subset: List<Attempt> {
       if groups.stands_apart(subset, attempts) {
         every i, ranking in rankings { stays_together(ranking, subset, attempts) }
@@ -128,6 +159,7 @@ pub fn rank_groups(attempts: [Attempt], settings: rasch.Settings) -> List<Rankin
 // Each group has a fit of its own, so that not even its convergence depends on another.
 fn rank(group: [Attempt], settings: rasch.Settings) -> Ranking {
   claim is_ranking_of(result, group)
+  claim is_highest_first(result.climbers) and is_highest_first(result.routes)
 
   fit = rasch.fit(group, settings)
   Ranking {
@@ -154,6 +186,8 @@ fn rate(group: [Attempt], side: Side, fit: rasch.Fit) -> List<Rating> {
   }
 
   claim has_no_repeats(result)
+
+  claim is_highest_first(result)
 
   var ratings = tallies.by_name(group, side).map((name, tally) => {
     logits = Logits.from_float(fit.estimate(side, name), :half_even)

@@ -151,3 +151,36 @@ proof fn true_tally_is_rightly_flagged(rating: Rating, log: [Attempt], side: Sid
 
   claim is_rightly_flagged(rating, log, side)
 }
+
+spec fn is_by_climber(log: [Attempt]) -> Bool {
+  every j in 0..log.size {
+    every i in 0..j { log[i].climber <= log[j].climber }
+  }
+}
+
+proof fn first_attempt_has_first_climber(ranking: Ranking, group: [Attempt], log: [Attempt]) {
+  require is_by_climber(log), is_group_of(group, log), is_ranking_of(ranking, group)
+  require group.size > 0, ranking.first_climber == group[0].climber
+
+  claim is_named_after_first_climber(ranking)
+
+  prove is_by_climber(log.filter(attempt => group.has(attempt)))
+  prove every attempt in group { group[0].climber <= attempt.climber }
+}
+
+proof fn groups_are_in_order(rankings: [Ranking], split: [List<Attempt>], log: [Attempt]) {
+  require rankings.size == split.size, is_by_climber(log)
+  require every i, group in split {
+    group.size > 0 and rankings[i].first_climber == group[0].climber
+  }
+
+  require every j in 0..split.size {
+    every i in 0..j {
+      groups.starts_before(split[i], split[j], log) and split[i][0].climber != split[j][0].climber
+    }
+  }
+
+  claim every j in 0..rankings.size {
+    every i in 0..j { rankings[i].first_climber < rankings[j].first_climber }
+  }
+}
