@@ -72,6 +72,12 @@ spec fn is_named_after_first_climber(ranking: Ranking) -> Bool {
     and every rating in ranking.climbers { ranking.first_climber <= rating.name }
 }
 
+spec fn has_estimates_of(ratings: [Rating], side: Side, fit: rasch.Fit) -> Bool {
+  every rating in ratings {
+    Logits.from_float(fit.estimate(side, rating.name), :half_even) == rating.logits
+  }
+}
+
 // Returns the groups in order of their first climbers' names, which says nothing of their strength.
 pub fn rank_groups(attempts: [Attempt], settings: rasch.Settings) -> List<Ranking> {
   // Every climber and route is listed, and the two in each attempt are in the same group.
@@ -116,6 +122,14 @@ pub fn rank_groups(attempts: [Attempt], settings: rasch.Settings) -> List<Rankin
     every i in 0..j { result[i].first_climber < result[j].first_climber }
   }
 
+  // A group's ranking is worked out from its own climbers' attempts, so no other group affects it.
+  claim every ranking in result {
+    ranking == rank(
+      attempts.sorted().filter(attempt => lists(ranking.climbers, attempt.climber)),
+      settings,
+    )
+  }
+
   // Float sums depend on their order, so sorting is what makes a shuffle change no bit.
   log = attempts.sorted()
   split = groups.split(log)
@@ -133,6 +147,12 @@ pub fn rank_groups(attempts: [Attempt], settings: rasch.Settings) -> List<Rankin
     }
 
     groups_are_in_order(rankings, split, log)
+    prove every i, ranking in rankings {
+      identical(split[i], log.filter(attempt => lists(ranking.climbers, attempt.climber)))
+    } by {
+      group_is_its_climbers_attempts(ranking, split[i], log)
+    }
+
     prove every subset: List<Attempt> {
       if groups.stands_apart(subset, attempts) {
         every i, ranking in rankings { stays_together(ranking, subset, attempts) }
@@ -161,6 +181,14 @@ fn rank(group: [Attempt], settings: rasch.Settings) -> Ranking {
   claim is_ranking_of(result, group)
   claim is_highest_first(result.climbers) and is_highest_first(result.routes)
 
+  // The estimates and the verdict are those of the group's fit.
+  claim if rasch.fit(group, settings) returns fitted {
+    has_estimates_of(result.climbers, :climber, fitted)
+      and has_estimates_of(result.routes, :route, fitted)
+      and result.is_converged == fitted.is_converged
+      and result.iterations == fitted.iterations
+  }
+
   fit = rasch.fit(group, settings)
   Ranking {
     first_climber: group[0].climber,
@@ -188,6 +216,7 @@ fn rate(group: [Attempt], side: Side, fit: rasch.Fit) -> List<Rating> {
   claim has_no_repeats(result)
 
   claim is_highest_first(result)
+  claim has_estimates_of(result, side, fit)
 
   var ratings = tallies.by_name(group, side).map((name, tally) => {
     logits = Logits.from_float(fit.estimate(side, name), :half_even)

@@ -184,3 +184,15 @@ proof fn groups_are_in_order(rankings: [Ranking], split: [List<Attempt>], log: [
     every i in 0..j { rankings[i].first_climber < rankings[j].first_climber }
   }
 }
+
+proof fn group_is_its_climbers_attempts(ranking: Ranking, group: [Attempt], log: [Attempt]) {
+  require is_group_of(group, log), is_ranking_of(ranking, group)
+
+  claim identical(group, log.filter(attempt => lists(ranking.climbers, attempt.climber)))
+
+  filter_same(
+    log,
+    attempt => group.has(attempt),
+    attempt => lists(ranking.climbers, attempt.climber),
+  )
+}
