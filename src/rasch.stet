@@ -31,6 +31,18 @@ pub fn Fit.estimate(self, side: Side, name: Str) -> F64 {
 }
 
 pub fn fit(attempts: [Attempt], settings: Settings) -> Fit {
+  // "Converged" is only said of estimates whose gradient is within README.md's bound. The number is
+  // written out so that it checks `tolerance` too.
+  claim if result.is_converged and pair_up(attempts) returns (places, pairs) {
+    slopes = Model { pairings: pairs, penalty: settings.penalty }.gradient(result.estimates)
+    identical(result.positions, places)
+      and slopes.all(slope => slope.abs() <= 0.0001 * settings.penalty)
+  }
+
+  // It gives up at the limit, and no sooner.
+  claim result.iterations <= settings.max_iterations
+  claim result.is_converged or result.iterations == settings.max_iterations
+
   (positions, pairings) = pair_up(attempts)
   model = Model { pairings, penalty: settings.penalty }
   var estimates = List.filled(positions.size, 0.0), iterations: Size = 0
@@ -50,9 +62,58 @@ pub fn fit(attempts: [Attempt], settings: Settings) -> Fit {
 // All of one climber's attempts on one route. Both are given by their positions in the estimates.
 data Pairing { climber: Size, route: Size, tally: Tally }
 
+spec fn is_between(
+  attempt: Attempt,
+  climber: Size,
+  route: Size,
+  positions: Map<(Side, Text), Size>,
+) -> Bool {
+  positions.get((:climber, attempt.climber)) == climber
+    and positions.get((:route, attempt.route)) == route
+}
+
+spec fn counts_attempts_between(
+  tally: Tally,
+  climber: Size,
+  route: Size,
+  attempts: [Attempt],
+  positions: Map<(Side, Text), Size>,
+) -> Bool {
+  tally.successes
+      == attempts.count(each => is_between(each, climber, route, positions) and each.is_success)
+    and tally.failures
+      == attempts.count(each => is_between(each, climber, route, positions) and not each.is_success)
+}
+
 fn pair_up(attempts: [Attempt]) -> (Map<(Side, Text), Size>, List<Pairing>) {
+  // No two climbers or routes share an estimate, even if they share a name.
+  claim every i, entry in result.0.entry_list() { entry.value == i }
+
+  // Every attempt is in one pairing, and counts once there.
+  claim every attempt in attempts {
+    any pairing in result.1 {
+      is_between(attempt, pairing.climber, pairing.route, result.0)
+    }
+  }
+
+  claim result.1.all_distinct(pairing => (pairing.climber, pairing.route))
+  claim every pairing in result.1 {
+    counts_attempts_between(pairing.tally, pairing.climber, pairing.route, attempts, result.0)
+  }
+
   var positions = Map<(Side, Text), Size>(), tallies = Map<(Size, Size), Tally>()
-  for attempt in attempts {
+  for done, attempt in attempts {
+    invariant every i, entry in positions.entry_list() { entry.value == i }
+    invariant every each in attempts[..done] {
+      positions.get((:climber, each.climber)) is some(c)
+        and positions.get((:route, each.route)) is some(r)
+        and tallies.has((c, r))
+    }
+
+    invariant every pair, tally in tallies {
+      counts_attempts_between(tally, pair.0, pair.1, attempts[..done], positions)
+    }
+
     climber = positions.get_or_insert((:climber, attempt.climber), positions.size)
     route = positions.get_or_insert((:route, attempt.route), positions.size)
     tallies.get_or_insert((climber, route), Tally {}).add(attempt.is_success)
