@@ -8,6 +8,9 @@ pub Attempt is Ordered
 pub type Side = climber | route
 
 pub fn Attempt.name(self, side: Side) -> Str {
+  // Other claims call this function, so a slip here would change what they say.
+  claim if side == :climber { result == @climber } else { result == @route }
+
   match side {
     :climber => @climber
     :route => @route

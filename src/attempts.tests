@@ -23,6 +23,40 @@ test "both spellings of an accented letter name one climber" {
   expect attempts[0] == attempts[1]
 }
 
+test "other names have to match exactly" {
+  name = each("ann", "ANN", "An n", "Ann.", "\u{ff21}nn")
+  expect parse("{header}{name},{name},success")
+    == [Attempt { climber: name, route: name, is_success: true }]
+}
+
+test "any kind of space around a cell is dropped" {
+  space = each(" ", "\t", "\u{a0}", "\u{3000}")
+  expect parse("{header}{space}Ann{space},{space}Roof{space},{space}failure{space}")
+    == [Attempt { climber: "Ann", route: "Roof", is_success: false }]
+  expect problem_with("{header}{space},Roof,success") == "line 2: the climber is blank"
+}
+
+test "an outcome is never guessed" {
+  outcome = each("", "s", "fail", "successful", "failure?", "no success", "0", "1", "true")
+  expect problem_with("{header}Ann,Roof,{outcome}")
+    == "line 2: the outcome must be success or failure, not \"{outcome}\""
+}
+
+test "a bad row is never skipped, wherever it is" {
+  bad_row =
+    each(",,", " ", "# a note", "Ann,Roof,", ",Roof,success", "Ann,Roof,success,", header.trim())
+  (before, after) = (each(0..3), each(0..3))
+  good_row = "Ann,Roof,success\n"
+  text = "{header}{good_row.repeat(before)}{bad_row}\n{good_row.repeat(after)}"
+  expect problem_with(text).starts_with("line {before + 2}: ")
+}
+
+test "a header that names a column twice is refused" {
+  expect problem_with(
+    "climber,route,outcome,{each("outcome", " Outcome")}\nAnn,Roof,success,failure"
+  ) == "line 1: two columns have the same name"
+}
+
 test "a log that can't be understood is refused, with the place and the reason" {
   expect problem_with("") == "the header has no column named climber"
   expect problem_with("climber,route\nAnn,Roof\n") == "the header has no column named outcome"

@@ -25,3 +25,19 @@ test "a start that isn't a plain number is refused" {
   expect problem_with("V0,{each("", "easy", "nan", "inf", "0.125", "99999999999999999999")}")
     == "line 2: from must be a number with at most two decimal places"
 }
+
+test "a grade is checked against more than its neighbor or the first" {
+  expect problem_with("V0,0\nV1,1\nV0,2") == "line 4: the grade V0 is listed twice"
+  expect problem_with("V0,0\nV1,2\nV2,1") == "line 4: V2 must begin above V1, which begins at 2.00"
+}
+
+test "a scale that rises is read as it was written" (first: i16, rises: List<u8>) {
+  var expected: List<Grade> = [Grade { name: "G0", from: Logits.units(first) }]
+  for i, rise in rises {
+    from = expected[i].from + Logits.units(Int(rise) + 1)
+    expected.push(Grade { name: "G{i + 1}", from })
+  }
+
+  rows = expected.map(grade => "{grade.from},{grade.name}\n")
+  expect parse("from,grade\n{rows.join("")}").grades == expected
+}
