@@ -31,6 +31,28 @@ test "grades a log from a file or from standard input" with scenarios {
   })
 }
 
+const readme: [u8] = embed "../README.md"
+const example_log: [u8] = embed "../example/log.csv"
+const example_scale: [u8] = embed "../example/scale.csv"
+
+test "the example prints what README.md shows" with scenarios {
+  with_tool(() => {
+    write_file("log.csv", example_log)
+    write_file("scale.csv", example_scale)
+    result = run_command("log.csv --scale scale.csv")
+    indented = result.stdout.lines().map(line => if line.is_empty() { "" } else { "    {line}" })
+    expect result.exit_code == 0
+    expect readme.contains("That prints:\n\n{indented.join("\n")}\n\n## The files")
+  })
+}
+
+test "the defaults are the ones that README.md gives" with scenarios {
+  with_tool(() => {
+    help = run_command("--help").stdout
+    expect help.contains("(0.25 by default)") and help.contains("(200 by default)")
+  })
+}
+
 // 1.68 solves 0.02x = 1 - logistic(2x).
 test "a weaker penalty lets a perfect record go further" with scenarios {
   with_tool(() => {

@@ -27,6 +27,13 @@ test "groups come in order of name, whichever is stronger" (is_ann_stronger: Boo
   expect rank_groups(log, settings).map(ranking => ranking.first_climber) == ["Ann", "Bo"]
 }
 
+test "names sort by code point, so capitals come first" {
+  log = [sent("\u{c9}va", "Roof"), sent("ann", "Roof"), sent("Zed", "Roof")]
+  [ranking] = rank_groups(log, settings) else panic("there's one group")
+  expect ranking.first_climber == "Zed"
+  expect ranking.climbers.map(rating => rating.name) == ["Zed", "ann", "\u{c9}va"]
+}
+
 test "shuffling the log changes nothing" (draws: List<Draw>, seed: u64) {
   var shuffled = log_of(draws), rng = random.new(seed)
   rng.shuffle(edit shuffled)

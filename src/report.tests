@@ -60,6 +60,8 @@ test "the fit hasn't converged if one group's hasn't, and the report says which"
 test "a name can't start a line of its own, or control the terminal" {
   text = report_on([sent("A\n\u{1b}[2J", "B\n\u{1b}[2J")]).text
   expect not text.contains("\u{1b}")
+  expect text.contains("== A\u{fffd}\u{fffd}[2J's group")
+  expect text.contains("\nA\u{fffd}\u{fffd}[2J ") and text.contains("\nB\u{fffd}\u{fffd}[2J ")
   expect text.lines().size == report_on([sent("A", "B")]).text.lines().size
 }
 
