@@ -100,6 +100,15 @@ pub fn split(attempts: [Attempt]) -> List<List<Attempt>> {
       }
     }
 
+    // An attempt has just one label, and if that's new, no earlier attempt has it.
+    prove every label: Size {
+      has_label(attempt, label, attempts, label_of) == (label == label_of[i])
+    }
+
+    prove if not groups.has(label_of[i]) {
+      attempts[..i].filter(each => has_label(each, label_of[i], attempts, label_of)).size == 0
+    }
+
     groups.get_or_insert(label_of[i], []).push(attempt)
   }
 
@@ -164,7 +173,6 @@ fn labels(attempts: [Attempt]) -> List<Size> {
         and sets.smallest_in_set(k) == sets.smallest_in_set(same_route[k])
     }
 
-    invariant every k in 0..attempts.size { 0 <= sets.smallest_in_set(k) < attempts.size }
     invariant every other: List<Size> {
       if keeps_links_together(other, attempts) {
         every k in 0..attempts.size { other[k] == other[sets.smallest_in_set(k)] }

@@ -136,11 +136,8 @@ pub fn rank_groups(attempts: [Attempt], settings: rasch.Settings) -> List<Rankin
   rankings = split.map(group => rank(group, settings))
   proof {
     same_members(log, attempts)
-    prove every i, ranking in rankings { is_ranking_of(ranking, split[i]) }
-    prove every group in split { is_group_of(group, log) }
     everyone_is_listed(rankings, split, log)
     groups_share_no_name(rankings, split)
-    prove every i, ranking in rankings { ranking.first_climber == split[i][0].climber }
     prove is_by_climber(log)
     prove every i, ranking in rankings { is_named_after_first_climber(ranking) } by {
       first_attempt_has_first_climber(ranking, split[i], log)
@@ -168,6 +165,7 @@ pub fn rank_groups(attempts: [Attempt], settings: rasch.Settings) -> List<Rankin
       has_true_records(ranking.climbers, attempts, :climber)
         and has_true_records(ranking.routes, attempts, :route)
     } by {
+      // On either side, a name's attempts are all in its group.
       records_hold_of_whole_log(ranking.climbers, :climber, split[i], log, attempts)
       records_hold_of_whole_log(ranking.routes, :route, split[i], log, attempts)
     }

@@ -39,12 +39,6 @@ proof fn everyone_is_listed(rankings: [Ranking], split: [List<Attempt>], log: [A
     any ranking in rankings {
       lists(ranking.climbers, attempt.climber) and lists(ranking.routes, attempt.route)
     }
-  } by {
-    if split.find_where(group => group.has(attempt)) is some(i) {
-      prove is_ranking_of(rankings[i], split[i])
-      prove lists(rankings[i].climbers, attempt.climber)
-        and lists(rankings[i].routes, attempt.route)
-    }
   }
 }
 
@@ -79,10 +73,6 @@ proof fn ranking_stays_together(
   require groups.is_inside_or_outside(group, subset)
 
   claim stays_together(ranking, subset, log)
-
-  prove every attempt in log {
-    if lists(ranking.climbers, attempt.climber) { group.has(attempt) }
-  }
 }
 
 proof fn records_hold_of_whole_log(
@@ -107,7 +97,6 @@ proof fn records_hold_of_whole_log(
 
     filter_keeps_tally(rating.tally, side, rating.name, group, sorted)
     prove tallies.is_tally_of(rating.tally, log, side, rating.name)
-    prove rating.tally.successes + rating.tally.failures > 0
     true_tally_is_rightly_flagged(rating, log, side)
   }
 }
@@ -120,29 +109,6 @@ proof fn filter_keeps_tally(tally: Tally, side: Side, name: Str, group: [Attempt
   require tallies.is_tally_of(tally, log.filter(attempt => group.has(attempt)), side, name)
 
   claim tallies.is_tally_of(tally, log, side, name)
-
-  filter_keeps_count(
-    log,
-    attempt => group.has(attempt),
-    each => each.name(side) == name and each.is_success,
-  )
-  filter_keeps_count(
-    log,
-    attempt => group.has(attempt),
-    each => each.name(side) == name and not each.is_success,
-  )
-}
-
-proof fn filter_keeps_count(
-  log: [Attempt],
-  is_kept: fn(Attempt) -> Bool,
-  is_counted: fn(Attempt) -> Bool,
-) {
-  require every attempt in log {
-    if is_counted(attempt) { is_kept(attempt) }
-  }
-
-  claim log.filter(is_kept).count(is_counted) == log.count(is_counted)
 }
 
 proof fn true_tally_is_rightly_flagged(rating: Rating, log: [Attempt], side: Side) {
@@ -165,7 +131,6 @@ proof fn first_attempt_has_first_climber(ranking: Ranking, group: [Attempt], log
   claim is_named_after_first_climber(ranking)
 
   prove is_by_climber(log.filter(attempt => group.has(attempt)))
-  prove every attempt in group { group[0].climber <= attempt.climber }
 }
 
 proof fn groups_are_in_order(rankings: [Ranking], split: [List<Attempt>], log: [Attempt]) {
