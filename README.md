@@ -61,21 +61,43 @@ for the report. A log of a million attempts takes a few seconds at the default p
 | `--max-iterations N` | 200 | When to give up on a group's fit. |
 
 The exit code is 0 if the fit converged, 1 if it didn't (the report is still printed), 2 for a bad
-option or file, and 3 if the report couldn't be written.
+option or file, and 3 if the report couldn't be written. If its reader goes away, as with `| head`,
+the command ends quietly with 141.
 
 ## What's proved, and what's tested
-Proved, starting from the attempts that were read:
+The proofs are about runs that finish. None says that the program can't panic or run out of memory.
+
+Proved, from the attempts that were read to the rankings that are handed to the report:
+- Every climber and route in the log is listed exactly once, and nobody else is.
+- Two of them share a group exactly when a chain of attempts links them.
+- Each has their true counts of successes and failures in the whole log, and those counts earn a
+  flag exactly when all of their attempts ended the same way.
+- A group's ranking is worked out from its own attempts alone, so no other group affects it. Its
+  estimates are its fit's, rounded to two places, and its verdict is its fit's.
+- Each list runs from the highest estimate to the lowest, with ties in order of name. A group is
+  called after its first climber by name, and the groups are in that order.
+
+Proved of the other parts:
 - The same attempts in any order give the same report, byte for byte.
-- Splitting the log into groups loses and repeats no attempt, puts no climber or route in two
-  groups, and leaves no group that could be split further.
-- Everyone in a group is rated with their true counts of successes and failures, and those counts
-  earn a flag exactly when all of their attempts ended the same way.
 - The scale gives an estimate the grade whose range holds it, and never gives a higher estimate a
   lower grade.
+- The counts that the fit starts from have every attempt once, under its own climber and route. The
+  fit gives up at the iteration limit, and no sooner.
+- Once the options are accepted, the exit code is 2 if a file is refused, and no report is printed.
+  It's 3 if writing the report fails. Otherwise the whole report was printed, and the code is 0 or 1
+  by the report's verdict.
 
-Checked on every run: "converged" is only said of a gradient that's small enough for the bound
-above, and an estimate that isn't finite would stop the program.
+Checked on every run:
+- "Converged" is only said if the gradient that's computed at the final estimates has no entry above
+  0.0001 times the penalty. It's proved that this check can't be missed or loosened. That it gives
+  the accuracy above is argued in a comment in src/rasch.stet, and tested.
+- An estimate that isn't finite would stop the program.
 
-Only tested: reading the files, the arithmetic of the fit (against worked cases, a slow optimizer
-and logs drawn from known levels), the order of the rankings, that one group doesn't affect another,
-and that the report prints each grade, flag and group in the right place.
+Only tested:
+- Reading the options and the files, and refusing bad ones.
+- The arithmetic of the fit, including its gradient, and that it converges at all. It's compared
+  with worked cases, a slow optimizer and logs drawn from known levels, and at penalties down to
+  0.0001 with bisection and a gradient that's worked out separately.
+- Turning the rankings into the report: that it prints each group, heading, row, grade and flag in
+  the right place, and that its verdict is "converged" only if every group's is.
+- The exit code for a bad option, and 141.
