@@ -51,6 +51,17 @@ test "a bad row is never skipped, wherever it is" {
   expect problem_with(text).starts_with("line {before + 2}: ")
 }
 
+test "ditto marks don't swallow the rows between them" {
+  text = """
+    climber,route,outcome,notes
+    Ann,Roof,success,wet holds
+    Bo,Roof,failure,"
+    Cy,Roof,failure,"
+    Di,Roof,success,
+    """
+  expect problem_with(text) == "line 3: a quote here isn't closed until a later row"
+}
+
 test "a header that names a column twice is refused" {
   expect problem_with(
     "climber,route,outcome,{each("outcome", " Outcome")}\nAnn,Roof,success,failure"
