@@ -1,4 +1,5 @@
 import csv
+import ./samples { Draw, Note, log_of }
 
 const header = "climber,route,outcome\n"
 
@@ -60,6 +61,45 @@ test "ditto marks don't swallow the rows between them" {
     Di,Roof,success,
     """
   expect problem_with(text) == "line 3: a quote here isn't closed until a later row"
+}
+
+test "a log that's typed a row to a line is read in full, or refused" (
+  title: Note,
+  first: (Draw, Note, Note),
+  rest: List<(Draw, Note, Note)>,
+) {
+  (rows, position) = ([first] + rest.first_items(each(1, 2, 6)), each(0..=3))
+  var names: List<Text> = ["climber", "route", "outcome", title.typed]
+  names.insert(position, "date")
+  var lines: List<Text> = [names.join(",")]
+  for (draw, date, note) in rows {
+    outcome = if draw.is_success { "success" } else { "failure" }
+    var cells: List<Text> = [draw.climber.name, draw.route.name, outcome, note.typed]
+    cells.insert(position, date.typed)
+    lines.push(cells.join(","))
+  }
+
+  attempts = parse(lines.join(each("\n", "\r\n"))) catch _ {
+    expect title.is_stray or rows.any(row => row.1.is_stray or row.2.is_stray)
+    return
+  }
+
+  expect attempts == log_of(rows.map(row => row.0))
+}
+
+test "a note may run over several lines, even if it has commas and outcomes" {
+  var names: List<Text> = ["climber", "route", "outcome"]
+  var cells: List<Text> = ["Ann", "Roof", "success"]
+  position = each(0..=3)
+  names.insert(position, "notes")
+  cells.insert(
+    position,
+    each("wet\n\n", "crux:\nleft, right, heel, top", "failure,\nfailure\nsuccess"),
+  )
+  var writer = csv.Writer.for_programs(',')
+  writer.write_row(names)
+  writer.write_row(cells)
+  expect parse(writer.take_text()) == [Attempt { climber: "Ann", route: "Roof", is_success: true }]
 }
 
 test "a header that names a column twice is refused" {

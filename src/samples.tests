@@ -13,3 +13,13 @@ pub fn log_of(draws: [Draw]) -> List<Attempt> {
     Attempt { climber: draw.climber.name, route: draw.route.name, is_success: draw.is_success }
   })
 }
+
+// What someone might type in a column that's ignored. A stray quote isn't paired within its cell.
+pub table Note | typed: Str    | is_stray: Bool {
+  empty        | ""            | false
+  plain        | "wet holds"   | false
+  quoted       | `"wet, cold"` | false
+  ditto        | `"`           | true
+  unclosed     | `"big move`   | true
+  inches       | `short by 6"` | true
+}

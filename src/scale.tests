@@ -1,3 +1,5 @@
+import ./samples { Note }
+
 fn problem_with(rows: Str) -> Text {
   _ = parse("grade,from\n{rows}") catch e { return e.message }
   "no problem"
@@ -40,4 +42,16 @@ test "a scale that rises is read as it was written" (first: i16, rises: List<u8>
 
   rows = expected.map(grade => "{grade.from},{grade.name}\n")
   expect parse("from,grade\n{rows.join("")}").grades == expected
+}
+
+test "a scale that's typed a row to a line is read in full, or refused" {
+  notes = [each(Note.all), each(Note.all), each(Note.all)]
+  var text = "grade,from,notes\n"
+  for i, note in notes { text.add("V{i},{i},{note.typed}\n") }
+  scale = parse(text) catch _ {
+    expect notes.any(note => note.is_stray)
+    return
+  }
+
+  expect scale.grades.map(grade => grade.name) == ["V0", "V1", "V2"]
 }
