@@ -20,15 +20,15 @@ pub fn Attempt.name(self, side: Side) -> Str {
 // Reads a log with the columns climber, route and outcome. A repeated row is another attempt.
 pub fn parse(text: Str) -> List<Attempt> {
   var attempts = List<Attempt>()
-  sheet.each_row(text, ["climber", "route", "outcome"], row => {
-    attempts.push(Attempt {
-      climber: row.name("climber"),
-      route: row.name("route"),
-      is_success: parse_outcome(row),
-    })
+  sheet.each_row(text, ["climber", "route", "outcome"], parse_attempt, (_, attempt) => {
+    attempts.push(attempt)
   })
 
   attempts
+}
+
+fn parse_attempt(row: sheet.Row) -> Attempt {
+  Attempt { climber: row.name("climber"), route: row.name("route"), is_success: parse_outcome(row) }
 }
 
 fn parse_outcome(row: sheet.Row) -> Bool {

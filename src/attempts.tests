@@ -63,6 +63,21 @@ test "ditto marks don't swallow the rows between them" {
   expect problem_with(text) == "line 3: a quote here isn't closed until a later row"
 }
 
+test "a quote in the header doesn't swallow the first row" {
+  expect problem_with("climber,route,outcome,\"\nAnn,Roof,success,\"\nBo,Roof,failure,\n")
+    == "line 1: a quote here isn't closed until a later row"
+}
+
+test "quotes that join every pair of lines don't make one wide header" {
+  text = """
+    date,climber,route,outcome,"notes
+    6",Ann,Roof,failure,
+    ,Bo,Roof,failure,"
+    ",Cy,Roof,success,
+    """
+  expect problem_with(text) == "line 1: a quote here isn't closed until a later row"
+}
+
 test "a log that's typed a row to a line is read in full, or refused" (
   title: Note,
   first: (Draw, Note, Note),

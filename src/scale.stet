@@ -17,19 +17,24 @@ pub type Scale { pub readonly grades: List<Grade> }
 // Reads a scale with the columns grade and from, whose easiest grade comes first.
 pub fn parse(text: Str) -> Scale {
   var grades = List<Grade>(), names = Set<Text>()
-  sheet.each_row(text, ["grade", "from"], row => {
-    name = row.name("grade")
-    from = Logits.read(row.cell("from"))
-      else fail row.invalid("from must be a number with at most two decimal places")
+  sheet.each_row(text, ["grade", "from"], parse_grade, (row, grade) => {
+    Grade { name, from } = grade
     if not names.add(name) { fail row.invalid("the grade {name} is listed twice") }
     if grades.last() is some(easier) and from <= easier.from {
       fail row.invalid("{name} must begin above {easier.name}, which begins at {easier.from}")
     }
 
-    grades.push(Grade { name, from })
+    grades.push(grade)
   })
 
   Scale { grades }
+}
+
+fn parse_grade(row: sheet.Row) -> Grade {
+  name = row.name("grade")
+  from = Logits.read(row.cell("from"))
+    else fail row.invalid("from must be a number with at most two decimal places")
+  Grade { name, from }
 }
 
 // Returns the index of the grade that `logits` falls in, or none if it's below the easiest.

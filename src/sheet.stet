@@ -5,15 +5,32 @@ import unicode
 // What's wrong with a file, in words for the person who has to mend it.
 pub data Invalid { message: Text }
 
-pub type Row { reader: read csv.Reader }
+const stray_quote = "a quote here isn't closed until a later row"
 
-// Passes on each row below the header. It fails if a column is missing or there are no rows.
-pub fn each_row(text: Str, columns: [Str], handle: fn(Row) fails Invalid) {
+pub type Row { names: [Text], cells: [Text], line: Size }
+
+// Passes on each row below the header, with what `parse` makes of it. It fails if a column is
+// missing or there are no rows. `parse` is also tried on lines that may not be rows.
+pub fn each_row<T: Owned>(
+  text: Str,
+  columns: [Str],
+  parse: fn(Row) -> T fails Invalid,
+  handle: fn(Row, T) fails Invalid,
+) {
   {
     var reader = csv.named_reader(text, ',')
+    titles = reader.names  // As they were written, with any line breaks at their ends.
     reader.rename_columns(name => unicode.trim(name).lower_ascii())
     if columns.first_where(column => not reader.names.has(column)) is some(missing) {
       fail Invalid { message: "the header has no column named {missing}" }
+    }
+
+    // A stray quote in the header can add to its columns, so its size says nothing of a row's.
+    last_needed = reader.names.find_last_where(name => columns.has(name))
+      else panic("the columns were just found")
+    header = Row { names: reader.names, cells: titles, line: reader.line }
+    if header.count_joined_rows(parse, min_cells: last_needed + 1) > 0 {
+      fail header.invalid(stray_quote)
     }
 
     if not reader.next() {
@@ -21,7 +38,12 @@ pub fn each_row(text: Str, columns: [Str], handle: fn(Row) fails Invalid) {
     }
 
     loop {
-      handle(Row { reader })
+      row = Row { names: reader.names, cells: reader.row, line: reader.line }
+      if row.count_joined_rows(parse, min_cells: row.cells.size) > 1 {
+        fail row.invalid(stray_quote)
+      }
+
+      handle(row, parse(row))
       if not reader.next() { break }
     }
   } catch csv.ParseError(e) {
@@ -29,9 +51,42 @@ pub fn each_row(text: Str, columns: [Str], handle: fn(Row) fails Invalid) {
   }
 }
 
+// Two stray quotes, such as ditto marks, make one cell of all the rows between them, and that's
+// valid CSV. It differs from a note of several lines in that its lines are rows in their own right.
+fn Row.count_joined_rows<T: Owned>(self, parse: fn(Row) -> T fails Invalid, min_cells: Int) -> Int {
+  if not @cells.any(cell => cell.has('\n')) { return 0 }
+
+  @cells_by_line().count(cells => {
+    if cells.size < min_cells { return false }
+    _ = parse(Row { names: @names, cells, line: @line }) catch _ { return false }
+    true
+  })
+}
+
+// Returns the cells on each of the row's lines, taking quotes that span lines as ordinary text.
+fn Row.cells_by_line(self) -> List<List<Text>> {
+  var lines: List<List<Text>> = [[]]
+  for cell in @cells {
+    if not cell.has('\n') {
+      lines[lines.size - 1].push(cell)
+      continue
+    }
+
+    quoted = "\"{cell}\""
+    for i, line in quoted.lines() {
+      if i > 0 { lines.push([]) }
+      for piece in line.split(',') { lines[lines.size - 1].push(piece) }
+    }
+  }
+
+  lines
+}
+
 // Returns a cell without the spaces around it. The column has to be one that `each_row` was given.
 pub fn Row.cell(self, column: Str) -> Str {
-  unicode.trim(@reader.get(column) else panic("each_row checked the header for this column"))
+  position = @names.find_where(name => name == column)
+    else panic("each_row checked the header for this column")
+  unicode.trim(@cells[position])
 }
 
 // Returns a cell that can't be blank. It's normalized, since keyboards differ in how they spell an
@@ -42,6 +97,4 @@ pub fn Row.name(self, column: Str) -> Text {
   unicode.nfc(name)
 }
 
-pub fn Row.invalid(self, problem: Str) -> Invalid {
-  Invalid { message: "line {@reader.line}: {problem}" }
-}
+pub fn Row.invalid(self, problem: Str) -> Invalid { Invalid { message: "line {@line}: {problem}" } }
