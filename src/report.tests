@@ -65,6 +65,11 @@ test "a name can't start a line of its own, or control the terminal" {
   expect text.lines().size == report_on([sent("A", "B")]).text.lines().size
 }
 
+test "a name that was pasted with an invisible mark isn't a second climber" {
+  log = attempts.parse("climber,route,outcome\nAnn,Roof,success\nAnn\u{200e},Roof,failure\n")
+  expect report_on(log).text == report_on([sent("Ann", "Roof"), fell("Ann", "Roof")]).text
+}
+
 // Neither table's order is that of its names, forward or backward.
 test "a table runs from the highest estimate to the lowest, under a heading that counts its rows" {
   log = [
