@@ -22,7 +22,9 @@
 
 ## Other rules
 - Spaces around a cell are dropped, and the two Unicode spellings of an accented letter are one.
-  Otherwise names have to match exactly, so "Ann" and "ann" are two climbers.
+  In a name, any kind of space is a plain one, and invisible characters are dropped, unless they
+  attach to the character before them, as the joiners in Persian and emoji do. Otherwise names have
+  to match exactly, so "Ann" and "ann" are two climbers.
 - Case doesn't matter in a column's name or an outcome.
 - A climber and a route with the same name are unrelated.
 - A file with no rows, a header that names any column twice, a blank name, and a scale with a
@@ -33,5 +35,4 @@
 - Estimates are rounded to two places before they're graded and ranked. Ties go by name.
 - Names sort by code point, so capitals come first. A group is called after the climber whose name
   sorts first, and groups are printed in that order.
-- A control character in a name is printed as U+FFFD. An invisible direction mark, such as U+200E,
-  is left out of the tables, so two names that differ only by one look alike there.
+- A control character in a name is printed as U+FFFD.

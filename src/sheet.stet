@@ -90,11 +90,32 @@ pub fn Row.cell(self, column: Str) -> Str {
 }
 
 // Returns a cell that can't be blank. It's normalized, since keyboards differ in how they spell an
-// accented letter, and that mustn't turn one climber into two.
+// accented letter, pasted text brings invisible marks, and neither may turn one climber into two.
 pub fn Row.name(self, column: Str) -> Text {
-  name = @cell(column)
+  name = unicode.nfc(unicode.trim(as_seen(@cell(column))))
   if name.is_empty() { fail @invalid("the {column} is blank") }
-  unicode.nfc(name)
+  name
+}
+
+// Drops invisible characters, and makes every kind of space a plain one. It goes by graphemes, to
+// keep a mark that changes how the character before it is drawn, as in Persian or an emoji.
+fn as_seen(text: Str) -> Text {
+  if text.is_ascii() { return text }
+
+  var seen = ""
+  for grapheme in unicode.graphemes(text) {
+    var follows_visible = false
+    for c in grapheme.chars {
+      if unicode.category(c) == :space_separator {
+        seen.push(' ')
+      } else if follows_visible or not unicode.is_default_ignorable(c) {
+        seen.push_char(c)
+        follows_visible = true
+      }
+    }
+  }
+
+  seen
 }
 
 pub fn Row.invalid(self, problem: Str) -> Invalid { Invalid { message: "line {@line}: {problem}" } }
