@@ -79,6 +79,16 @@ test "a fit that doesn't converge is printed, and exits with 1" with scenarios {
   })
 }
 
+// A long, perfect record at the weakest penalty takes many iterations.
+test "the fit runs for as many iterations as the option allows" with scenarios {
+  limit = each(2, 21)
+  with_tool(() => {
+    write_file("log.csv", log + "Ann,Roof,success\n".repeat(5000))
+    result = run_command("log.csv --scale scale.csv --penalty 0.0001 --max-iterations {limit}")
+    expect result.stdout.contains("NOT converged after {limit} iterations")
+  })
+}
+
 test "a bad file is named, and no report is printed" with scenarios {
   with_tool(() => {
     write_file("latin1.csv", concat([log, [0xe9]]))
