@@ -67,7 +67,7 @@ the command ends quietly with 141.
 ## What's proved, and what's tested
 The proofs are about runs that finish. None says that the program can't panic or run out of memory.
 
-Proved, from the attempts that were read to the rankings that are handed to the report:
+Proved of the step that turns a list of attempts into rankings:
 - Every climber and route in the log is listed exactly once, and nobody else is.
 - Two of them share a group exactly when a chain of attempts links them.
 - Each has their true counts of successes and failures in the whole log, and those counts earn a
@@ -94,10 +94,12 @@ Checked on every run:
 - An estimate that isn't finite would stop the program.
 
 Only tested:
-- Reading the options and the files, and refusing bad ones.
-- The arithmetic of the fit, including its gradient, and that it converges at all. It's compared
-  with worked cases, a slow optimizer and logs drawn from known levels, and at penalties down to
-  0.0001 with bisection and a gradient that's worked out separately.
+- Reading the options and the files, refusing bad ones, and handing all that was read to the ranking
+  step. That includes deciding which spellings are one name.
+- The arithmetic of the fit, including its gradient, that it converges at all, and looking up each
+  name's estimate in it. It's compared with worked cases, a slow optimizer and logs drawn from known
+  levels, and at penalties down to 0.0001 with bisection and a gradient that's worked out
+  separately.
 - Turning the rankings into the report: that it prints each group, heading, row, grade and flag in
   the right place, and that its verdict is "converged" only if every group's is.
 - The exit code for a bad option, and 141.
