@@ -5,9 +5,12 @@
   the spec gives no anchor. So 0 logits is the average of a group's climbers and routes, and the
   scale says which grade that is. Every group is printed on that one scale, under a warning that
   grades can't be compared between groups.
-- **Should more be flagged than the spec lists?** A climber who only succeeded on a route that
-  everyone gets up, and only failed on one that nobody does, also owes their grade mostly to the
-  penalty. Their outcomes are mixed, so they aren't flagged. Those two routes are.
+- **Should more be flagged than the spec lists?** A mixed record can owe its grade mostly to the
+  penalty too. Say that Bo always gets up a route and Cy never does, and otherwise both only try
+  routes that everyone gets up or nobody does. Nothing in the log limits the gap between them, so a
+  weaker penalty moves them several grades. Their outcomes are mixed, so neither is flagged.
+- **Should a header be allowed to repeat a column that's ignored?** An export with two "Notes"
+  columns is refused, and has to be edited first. Only a repeat of a needed column is ambiguous.
 
 ## What must always hold
 1. Shuffling the log never changes the report.
@@ -29,6 +32,8 @@
 - A climber and a route with the same name are unrelated.
 - A file with no rows, a header that names any column twice, a blank name, and a scale with a
   repeated grade or a `from` that doesn't rise are refused.
+- A quoted cell can't have spaces outside its quotes. A quote inside a cell, as in 6" crack, has to
+  be doubled and the cell quoted, as a spreadsheet does.
 - An empty line is skipped. A row of only spaces or commas is refused.
 - A quoted cell may run over several lines, but not over several rows, as it does between two ditto
   marks ("). It's refused if two of its lines are valid rows by themselves, or if it joins one to the header.
