@@ -36,7 +36,8 @@
   be doubled and the cell quoted, as a spreadsheet does.
 - An empty line is skipped. A row of only spaces or commas is refused.
 - A quoted cell may run over several lines, but not over several rows, as it does between two ditto
-  marks ("). It's refused if two of its lines are valid rows by themselves, or if it joins one to the header.
+  marks ("). It's refused if two of its lines are valid rows by themselves, or if it joins one to
+  the header.
 - Estimates are rounded to two places before they're graded and ranked. Ties go by name.
 - Names sort by code point, so capitals come first. A group is called after the climber whose name
   sorts first, and groups are printed in that order.
