@@ -1,27 +1,21 @@
 # Notes
 
 ## Open questions
-- **Should grades be anchored to routes whose grade is known?** Attempts only show differences, and
-  the spec gives no anchor. So 0 logits is the average of a group's climbers and routes, and the
-  scale says which grade that is. Every group is printed on that one scale, under a warning that
-  grades can't be compared between groups.
-- **Should more be flagged than the spec lists?** A mixed record can owe its grade mostly to the
-  penalty too. Say that Bo always gets up a route and Cy never does, and otherwise both only try
-  routes that everyone gets up or nobody does. Nothing in the log limits the gap between them, so a
-  weaker penalty moves them several grades. Their outcomes are mixed, so neither is flagged.
-- **Should a header be allowed to repeat a column that's ignored?** An export with two "Notes"
-  columns is refused, and has to be edited first. Only a repeat of a needed column is ambiguous.
+None.
 
 ## What must always hold
-1. Shuffling the log never changes the report.
+1. Shuffling the log or the posted grades never changes the report.
 2. Climbers and routes share a group exactly when a chain of attempts links them. Nobody is ranked
-   against, or affected by, another group.
+   against another group, or affected by its attempts or its posted grades.
 3. A climber or a route is flagged exactly when all of its attempts ended the same way.
 4. Every estimate is finite, and when the report says "converged", the estimates are the ones that
-   maximize the penalized likelihood.
+   maximize the penalized likelihood, plus their group's shift if it's anchored.
 5. A grade is the one that the scale gives the estimate beside it, so a higher estimate never gets
    a lower grade.
 6. Every attempt counts once. A row that can't be understood stops the run, and is never skipped.
+7. Posted grades move a whole group by one amount. Every difference, order, count and flag within it
+   stays as it was.
+8. A flagged route's posted grade never moves anyone.
 
 ## Other rules
 - Spaces around a cell are dropped, and the two Unicode spellings of an accented letter are one.
@@ -41,4 +35,7 @@
 - Estimates are rounded to two places before they're graded and ranked. Ties go by name.
 - Names sort by code point, so capitals come first. A group is called after the climber whose name
   sorts first, and groups are printed in that order.
+- A posted route and its grade are read as names, so "v3" isn't the scale's "V3". A route that's
+  listed twice is refused even if its grades agree, and so is a blank grade.
+- A margin that's exactly halfway between two hundredths is rounded up.
 - A control character in a name is printed as U+FFFD.
