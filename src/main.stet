@@ -1,10 +1,11 @@
-// routegrade LOG --scale FILE
+// routegrade LOG --scale FILE [--posted FILE]
 //
-// Reads the two files and prints the report. No other module uses a port.
+// Reads the files and prints the report. No other module uses a port.
 import cli
 import io
 import system
 import ./attempts
+import ./posted
 import ./rasch
 import ./report
 import ./scale
@@ -17,12 +18,13 @@ import ./sheet
 data Options {
   log: cli.FileOrDash,
   scale: cli.File,  // a CSV file with the columns grade and from (in logits), easiest first
+  posted: cli.File?,  // a CSV file with the columns route and grade, to anchor the grades to
   penalty: rasch.Penalty = 0.25,  // how hard to pull estimates toward the average
   max_iterations: rasch.IterationLimit = 200,  // when to give up on converging
 }
 
 Options is cli.Cli {
-  log as "LOG", scale as "--scale FILE", penalty as "--penalty STRENGTH"
+  log as "LOG", scale as "--scale FILE", posted as "--posted FILE", penalty as "--penalty STRENGTH"
 }
 
 const exit_not_converged: u8 = 1
@@ -43,10 +45,14 @@ fn load<T: Owned>(path: Path?, name: Str, parse: fn(Str) -> T fails sheet.Invali
 
 fn make_report(options: Options) -> report.Report {
   grades = load(options.scale.path(), options.scale.text(), scale.parse)
+  posted_grades = options.posted.map(file => {
+    load(file.path(), file.text(), text => posted.parse(text, grades))
+  })
+
   log_name = options.log.file()?.text() else "standard input"
   log = load(options.log.path(), log_name, attempts.parse)
   settings = rasch.Settings { penalty: options.penalty, max_iterations: options.max_iterations }
-  report.of(log, grades, settings)
+  report.of(log, grades, settings, posted_grades)
 }
 
 fn main() -> u8 {

@@ -2,6 +2,7 @@
 import printf
 import unicode
 import ./attempts { Attempt, Side }
+import ./posted { Posted }
 import ./rasch
 import ./ratings { Ranking, Rating }
 import ./scale { Scale }
@@ -9,14 +10,15 @@ import ./tallies { Flag }
 
 pub data Report { text: Text, is_converged: Bool }
 
-pub fn of(attempts: [Attempt], scale: Scale, settings: rasch.Settings) -> Report {
+pub fn of(attempts: [Attempt], scale: Scale, settings: rasch.Settings, posted: Posted?) -> Report {
   rankings = ratings.rank_groups(attempts, settings)
   is_converged = rankings.all(ranking => ranking.is_converged)
   verdict = if is_converged { "converged" } else { "did NOT converge, so don't rely on the grades" }
   var text = "Fitted {attempts.size.with_noun("attempt", "attempts")} "
     + "with penalty {settings.penalty}. The fit {verdict}.\n"
   if rankings.size > 1 { text += "\n{unlinked_warning(rankings.size)}\n" }
-  for ranking in rankings { text += "\n{section(ranking, scale)}" }
+  for ranking in rankings { text += "\n{section(ranking, scale, posted)}" }
+  if posted is some(tags) { text += untried_list(tags.untried(attempts)) }
 
   Report { text, is_converged }
 }
@@ -26,11 +28,12 @@ pub proof fn shuffling_changes_nothing(
   shuffled: [Attempt],
   scale: Scale,
   settings: rasch.Settings,
+  posted: Posted?,
 ) {
   require is_permutation(log, shuffled)
 
-  claim if of(log, scale, settings) returns first {
-    if of(shuffled, scale, settings) returns second { first == second }
+  claim if of(log, scale, settings, posted) returns first {
+    if of(shuffled, scale, settings, posted) returns second { first == second }
   }
 
   prove identical(log.sorted(), shuffled.sorted())
@@ -44,7 +47,14 @@ fn unlinked_warning(group_count: Int) -> Text {
     """
 }
 
-fn section(ranking: Ranking, scale: Scale) -> Text {
+fn untried_list(routes: [Text]) -> Text {
+  if routes.is_empty() { return "" }
+
+  lines = routes.map(route => "  {printf.replace_control_chars(route)}\n")
+  "\nPosted but not in the log:\n{lines.join("")}"
+}
+
+fn section(ranking: Ranking, scale: Scale, posted: Posted?) -> Text {
   name = printf.replace_control_chars(ranking.first_climber)
   climbers = ranking.climbers.size.with_noun("climber", "climbers")
   routes = ranking.routes.size.with_noun("route", "routes")
@@ -52,32 +62,57 @@ fn section(ranking: Ranking, scale: Scale) -> Text {
   iterations = ranking.iterations.with_noun("iteration", "iterations")
 
   "== {name}'s group: {climbers}, {routes}, {verdict} after {iterations} ==\n"
-    + "\n{ratings_table(ranking.climbers, :climber, scale)}"
-    + "\n{ratings_table(ranking.routes, :route, scale)}"
+    + "\n{ratings_table(ranking.climbers, :climber, scale, posted)}"
+    + "\n{ratings_table(ranking.routes, :route, scale, posted)}"
 }
 
-fn ratings_table(ratings: [Rating], side: Side, scale: Scale) -> Text {
-  header: List<Text> = match side {
-    :climber => ["Climber", "Grade", "Ability", "Successes"]
-    :route => ["Route", "Grade", "Difficulty", "Successes"]
-  }
-
-  rows = ratings.map(rating => row(rating, side, scale))
-  unicode.format_table([header] + rows, [:left, :left, :right, :right])
+table Column | alignment: unicode.Align {
+  name       | :left
+  grade      | :left
+  posted     | :left
+  estimate   | :right
+  successes  | :right
 }
 
-fn row(rating: Rating, side: Side, scale: Scale) -> List<Text> {
-  var cells: List<Text> = [
-    rating.name,
-    scale.label(rating.logits),
-    "{rating.logits}",
-    "{rating.tally.successes} of {rating.tally.total()}",
-  ]
-  if rating.tally.flag() is some(flag) {
-    cells.push("{describe(side, flag)}: grade set mostly by the penalty")
-  }
+table columns(side: Side, has_posted: Bool) -> List<Column> {
+  :route | true => [:name, :grade, :posted, :estimate, :successes]
+  _      | _    => [:name, :grade, :estimate, :successes]
+}
 
-  cells
+table title(column: Column, side: Side) -> Text {
+  :name      | :climber => "Climber"
+  :name      | :route   => "Route"
+  :grade     | _        => "Grade"
+  :posted    | _        => "Posted"
+  :estimate  | :climber => "Ability"
+  :estimate  | :route   => "Difficulty"
+  :successes | _        => "Successes"
+}
+
+fn ratings_table(ratings: [Rating], side: Side, scale: Scale, posted: Posted?) -> Text {
+  shown = columns(side, posted is not none)
+  rows = ratings.map(rating => {
+    posted_grade = if side == :route { posted?.grades.get(rating.name) } else { none }
+    var cells = shown.map(column => cell(column, rating, posted_grade, scale))
+    if rating.tally.flag() is some(flag) {
+      cells.push("{describe(side, flag)}: grade set mostly by the penalty")
+    }
+
+    cells
+  })
+
+  header = shown.map(column => title(column, side))
+  unicode.format_table([header] + rows, shown.map(column => column.alignment))
+}
+
+fn cell(column: Column, rating: Rating, posted_grade: Size?, scale: Scale) -> Text {
+  match column {
+    :name => rating.name
+    :grade => scale.label(rating.logits)
+    :posted => if posted_grade is some(grade) { scale.grades[grade].name } else { "-" }
+    :estimate => "{rating.logits}"
+    :successes => "{rating.tally.successes} of {rating.tally.total()}"
+  }
 }
 
 table describe(side: Side, flag: Flag) -> Str {

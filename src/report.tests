@@ -1,8 +1,16 @@
 import ./samples { Draw, fell, log_of, sent }
 
-fn report_on(log: [Attempt], max_iterations: rasch.IterationLimit = 200) -> Report {
+fn report_on(
+  log: [Attempt],
+  max_iterations: rasch.IterationLimit = 200,
+  posted_rows: Str? = none,
+) -> Report {
   grades = scale.parse("grade,from\neasy,-1\nmiddling,0\nhard,1") catch e { panic("{e.message}") }
-  of(log, grades, rasch.Settings { penalty: 0.25, max_iterations })
+  tags = posted_rows.map(rows => {
+    posted.parse("route,grade\n{rows}", grades) catch e { panic("{e.message}") }
+  })
+
+  of(log, grades, rasch.Settings { penalty: 0.25, max_iterations }, tags)
 }
 
 test "one group with mixed outcomes gets no warning and no flag" {
@@ -167,4 +175,21 @@ test "every group, grade, count and flag is printed in its place" (draws: List<D
   expect report.text.contains("falls into {rankings.size} groups") == (rankings.size > 1)
   expect report.is_converged == not report.text.contains("NOT converged")
   expect report.is_converged == report.text.lines()[0].ends_with("The fit converged.")
+}
+
+test "a route's posted grade is printed after its own, and a namesake climber gets none" {
+  log = [sent("Roof", "Roof"), sent("Roof", "Slab")]
+  [group] = read_groups(report_on(log, posted_rows: "Roof,hard").text) else panic("they're linked")
+  expect group.climbers[1].starts_with("Roof hard 1.")
+  expect group.routes[0].starts_with("Route Grade Posted Difficulty ")
+  expect group.routes[1].starts_with("Roof easy hard -0.")
+  expect group.routes[2].starts_with("Slab easy - -0.")
+}
+
+test "posted routes that nobody tried are listed last, one to a line, and affect nothing else" {
+  log = [sent("Ann", "Roof"), fell("Ann", "Roof")]
+  rows = "roof,middling\nRoof,hard\n\"B\n\u{1b}[2J\",easy\nAnn,easy"
+  expect report_on(log, posted_rows: rows).text
+    == report_on(log, posted_rows: "Roof,hard").text
+      + "\nPosted but not in the log:\n  Ann\n  B\u{fffd}\u{fffd}[2J\n  roof\n"
 }
