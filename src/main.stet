@@ -45,6 +45,10 @@ fn load<T: Owned>(path: Path?, name: Str, parse: fn(Str) -> T fails sheet.Invali
 
 fn make_report(options: Options) -> report.Report {
   grades = load(options.scale.path(), options.scale.text(), scale.parse)
+  if options.posted is not none and grades.grades.size == 1 {
+    fail BadInput { message: "{options.scale.text()}: --posted needs at least two grades" }
+  }
+
   posted_grades = options.posted.map(file => {
     load(file.path(), file.text(), text => posted.parse(text, grades))
   })

@@ -115,6 +115,27 @@ test "a bad file of posted grades is named, with the line" with scenarios {
   })
 }
 
+test "a scale of one grade is refused, but only with posted grades" with scenarios {
+  with_tool(() => {
+    write_file("scale.csv", "grade,from\nV3,0\n")
+    write_file("posted.csv", "route,grade\nBlue Slab,V3\n")
+    expect run_command("log.csv --scale scale.csv").exit_code == 0
+    expect run_command("log.csv --scale scale.csv --posted posted.csv")
+      == refusal("scale.csv: --posted needs at least two grades")
+  })
+}
+
+test "the widest scale that can be read is anchored to exactly" with scenarios {
+  with_tool(() => {
+    write_file("log.csv", log + "Ann,Roof,failure\n")
+    write_file("scale.csv", "grade,from\nV0,-92233720368547758.07\nV1,92233720368547758.07\n")
+    write_file("posted.csv", "route,grade\nRoof,V1\n")
+    stdout = run_command("log.csv --scale scale.csv --posted posted.csv").stdout
+    expect stdout.contains("shifted by +184467440737095516.14.")
+    expect stdout.contains("Ann      V1     184467440737095516.14")
+  })
+}
+
 test "an option that's out of range is refused" with scenarios {
   option = each("--penalty", "--max-iterations")
   value = each("0", "-1", "0.00009", "nan", "inf", "1e999")

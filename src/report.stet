@@ -1,11 +1,12 @@
 // Writes the report that staff read.
 import printf
 import unicode
+import ./anchoring { Anchoring }
 import ./attempts { Attempt, Side }
 import ./posted { Posted }
 import ./rasch
 import ./ratings { Ranking, Rating }
-import ./scale { Scale }
+import ./scale { Level, Scale }
 import ./tallies { Flag }
 
 pub data Report { text: Text, is_converged: Bool }
@@ -16,7 +17,10 @@ pub fn of(attempts: [Attempt], scale: Scale, settings: rasch.Settings, posted: P
   verdict = if is_converged { "converged" } else { "did NOT converge, so don't rely on the grades" }
   var text = "Fitted {attempts.size.with_noun("attempt", "attempts")} "
     + "with penalty {settings.penalty}. The fit {verdict}.\n"
-  if rankings.size > 1 { text += "\n{unlinked_warning(rankings.size)}\n" }
+  if rankings.size > 1 {
+    text += "\n{unlinked_warning(rankings.size, posted is not none)}\n"
+  }
+
   for ranking in rankings { text += "\n{section(ranking, scale, posted)}" }
   if posted is some(tags) { text += untried_list(tags.untried(attempts)) }
 
@@ -39,10 +43,11 @@ pub proof fn shuffling_changes_nothing(
   prove identical(log.sorted(), shuffled.sorted())
 }
 
-fn unlinked_warning(group_count: Int) -> Text {
+fn unlinked_warning(group_count: Int, has_posted: Bool) -> Text {
+  how = if has_posted { "by itself" } else { "around its own average" }
   """
     The log falls into {group_count.with_commas()} groups, with no attempts linking them. Each is
-    graded around its own average, so grades CAN'T be compared between groups.
+    graded {how}, so grades CAN'T be compared between groups.
     To link two groups, have a climber from one try a route from the other.
     """
 }
@@ -60,10 +65,20 @@ fn section(ranking: Ranking, scale: Scale, posted: Posted?) -> Text {
   routes = ranking.routes.size.with_noun("route", "routes")
   verdict = if ranking.is_converged { "converged" } else { "NOT converged" }
   iterations = ranking.iterations.with_noun("iteration", "iterations")
+  anchored = if posted is some(tags) { anchoring.of(ranking.routes, tags, scale) } else { none }
+  shift = anchored?.shift else Level { hundredths: 0 }
 
   "== {name}'s group: {climbers}, {routes}, {verdict} after {iterations} ==\n"
-    + "\n{ratings_table(ranking.climbers, :climber, scale, posted)}"
-    + "\n{ratings_table(ranking.routes, :route, scale, posted)}"
+    + (if posted is none { "" } else { "{anchoring_line(anchored)}\n" })
+    + "\n{ratings_table(ranking.climbers, :climber, shift, scale, posted)}"
+    + "\n{ratings_table(ranking.routes, :route, shift, scale, posted)}"
+}
+
+fn anchoring_line(anchored: Anchoring?) -> Text {
+  Anchoring { anchor_count, shift } =
+    anchored else return "NOT anchored: graded around its own average."
+  sign = if shift.hundredths >= 0 { "+" } else { "" }
+  "Anchored on {anchor_count.with_noun("route", "routes")}, shifted by {sign}{shift}."
 }
 
 table Column | alignment: unicode.Align {
@@ -89,11 +104,17 @@ table title(column: Column, side: Side) -> Text {
   :successes | _        => "Successes"
 }
 
-fn ratings_table(ratings: [Rating], side: Side, scale: Scale, posted: Posted?) -> Text {
+fn ratings_table(
+  ratings: [Rating],
+  side: Side,
+  shift: Level,
+  scale: Scale,
+  posted: Posted?,
+) -> Text {
   shown = columns(side, posted is not none)
   rows = ratings.map(rating => {
     posted_grade = if side == :route { posted?.grades.get(rating.name) } else { none }
-    var cells = shown.map(column => cell(column, rating, posted_grade, scale))
+    var cells = shown.map(column => cell(column, rating, shift, posted_grade, scale))
     if rating.tally.flag() is some(flag) {
       cells.push("{describe(side, flag)}: grade set mostly by the penalty")
     }
@@ -105,12 +126,13 @@ fn ratings_table(ratings: [Rating], side: Side, scale: Scale, posted: Posted?) -
   unicode.format_table([header] + rows, shown.map(column => column.alignment))
 }
 
-fn cell(column: Column, rating: Rating, posted_grade: Size?, scale: Scale) -> Text {
+fn cell(column: Column, rating: Rating, shift: Level, posted_grade: Size?, scale: Scale) -> Text {
+  level = shift.plus(rating.logits)
   match column {
     :name => rating.name
-    :grade => scale.label(rating.logits)
+    :grade => scale.label(level)
     :posted => if posted_grade is some(grade) { scale.grades[grade].name } else { "-" }
-    :estimate => "{rating.logits}"
+    :estimate => "{level}"
     :successes => "{rating.tally.successes} of {rating.tally.total()}"
   }
 }

@@ -6,6 +6,21 @@ import ./sheet
 // it.
 pub type Logits = Decimal(2)
 
+// An estimate once its group is shifted, or the shift itself. A grade may begin at any Logits, so
+// these need a wider range.
+pub data Level { hundredths: i128 }
+
+pub Level is Shown {
+  fn text(self) -> Text {
+    (sign, size) = (if @hundredths < 0 { "-" } else { "" }, @hundredths.abs())
+    "{sign}{size / 100}.{Int(size % 100).zero_pad(2)}"
+  }
+}
+
+pub fn Level.plus(self, logits: Logits) -> Level {
+  Level { hundredths: @hundredths + logits.units }
+}
+
 pub data Grade { name: Text, from: Logits }
 
 pub type Scale { pub readonly grades: List<Grade> }
@@ -37,26 +52,37 @@ fn parse_grade(row: sheet.Row) -> Grade {
   Grade { name, from }
 }
 
-// Returns the index of the grade that `logits` falls in, or none if it's below the easiest.
-fn Scale.position(self, logits: Logits) -> Int? {
-  @grades.find_last_where(grade => grade.from <= logits)
+// Returns the index of the grade that `level` falls in, or none if it's below the easiest.
+fn Scale.position(self, level: Level) -> Int? {
+  @grades.find_last_where(grade => grade.from.units <= level.hundredths)
 }
 
-pub fn Scale.label(self, logits: Logits) -> Text {
+pub fn Scale.label(self, level: Level) -> Text {
   // The label is the name of the grade whose range holds the estimate.
   claim every i, grade in @grades {
-    if grade.from <= logits and (i == @grades.size - 1 or logits < @grades[i + 1].from) {
+    if grade.from.units <= level.hundredths
+        and (i == @grades.size - 1 or level.hundredths < @grades[i + 1].from.units) {
       result == grade.name
     }
   }
 
-  claim if logits < @grades[0].from { result == "below {@grades[0].name}" }
+  claim if level.hundredths < @grades[0].from.units { result == "below {@grades[0].name}" }
 
-  if @position(logits) is some(i) { @grades[i].name } else { "below {@grades[0].name}" }
+  if @position(level) is some(i) { @grades[i].name } else { "below {@grades[0].name}" }
 }
 
-pub proof fn higher_estimate_never_gets_lower_grade(scale: Scale, low: Logits, high: Logits) {
-  require low <= high
+pub proof fn higher_estimate_never_gets_lower_grade(scale: Scale, low: Level, high: Level) {
+  require low.hundredths <= high.hundredths
 
   claim (scale.position(low) else -1) <= (scale.position(high) else -1)
+}
+
+// Returns a grade's middle in hundredths, doubled to keep it whole. The last grade counts as being
+// as wide as the one before, so a scale of one grade has no middle.
+pub fn Scale.twice_middle(self, position: Size) -> i128 {
+  require @grades.size > 1, position < @grades.size
+
+  measured = min(position, @grades.size - 2)
+  width = i128(@grades[measured + 1].from.units) - @grades[measured].from.units
+  2 * i128(@grades[position].from.units) + width
 }

@@ -5,14 +5,16 @@ fn problem_with(rows: Str) -> Text {
   "no problem"
 }
 
+fn level(logits: Logits) -> Level { Level { hundredths: logits.units } }
+
 test "a grade runs from its own start up to the next one's" {
   scale = parse("grade,from\n6a,-1.5\n6b,0\n6c,+0.25\n")
-  expect scale.label(-1.51) == "below 6a"
-  expect scale.label(-1.5) == "6a"
-  expect scale.label(-0.01) == "6a"
-  expect scale.label(0) == "6b"
-  expect scale.label(0.25) == "6c"
-  expect scale.label(1000) == "6c"
+  expect scale.label(level(-1.51)) == "below 6a"
+  expect scale.label(level(-1.5)) == "6a"
+  expect scale.label(level(-0.01)) == "6a"
+  expect scale.label(level(0)) == "6b"
+  expect scale.label(level(0.25)) == "6c"
+  expect scale.label(level(1000)) == "6c"
 }
 
 test "a scale that's ambiguous or empty is refused" {
@@ -54,4 +56,11 @@ test "a scale that's typed a row to a line is read in full, or refused" {
   }
 
   expect scale.grades.map(grade => grade.name) == ["V0", "V1", "V2"]
+}
+
+test "a level is printed as logits are" (logits: Logits) {
+  expect "{level(logits)}" == "{logits}"
+  for units in -101..=101 {
+    expect "{level(Logits.units(units))}" == "{Logits.units(units)}"
+  }
 }
