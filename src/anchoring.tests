@@ -11,7 +11,13 @@ type Letter = a | b | c | d
 fn shift_for(anchors: [(Logits, Letter)]) -> Text {
   var routes = List<Rating>(), postings = List<Posting>()
   for i, (logits, grade) in anchors {
-    routes.push(Rating { name: "{i}", logits, tally: Tally { successes: 1, failures: 1 } })
+    routes.push(Rating {
+      name: "{i}",
+      logits,
+      margin: 1,
+      tally: Tally { successes: 1, failures: 1 },
+    })
+
     postings.push(Posting { route: "{i}", grade: Int(grade) })
   }
 
@@ -51,8 +57,8 @@ test "nothing is rounded before the median is" {
 test "a route that's flagged or unposted isn't an anchor" {
   tally = each(Tally { successes: 3 }, Tally { failures: 3 })
   routes = [
-    Rating { name: "Roof", logits: 1, tally },
-    Rating { name: "Slab", logits: 0, tally: Tally { successes: 1, failures: 1 } },
+    Rating { name: "Roof", logits: 1, margin: 1, tally },
+    Rating { name: "Slab", logits: 0, margin: 1, tally: Tally { successes: 1, failures: 1 } },
   ]
   expect of(routes, Posted([Posting { route: "Roof", grade: 0 }]), scale.parse(scale_text)) is none
 }

@@ -21,13 +21,19 @@ pub type Fit {
   pub readonly iterations: Size,
   positions: Map<(Side, Text), Size>,
   estimates: List<F64>,
+  curvatures: List<F64>,  // The penalty, plus p * (1 - p) for each of an estimate's attempts.
 }
 
 // Returns a climber's ability or a route's difficulty, in logits.
-pub fn Fit.estimate(self, side: Side, name: Str) -> F64 {
-  @estimates[
-    @positions.get((side, name)) else panic("the name is in the attempts that were fitted")
-  ]
+pub fn Fit.estimate(self, side: Side, name: Str) -> F64 { @estimates[@position(side, name)] }
+
+// Returns a rough guide to how far off an estimate may be, in logits.
+pub fn Fit.margin(self, side: Side, name: Str) -> F64 {
+  2.0 / @curvatures[@position(side, name)].sqrt()
+}
+
+fn Fit.position(self, side: Side, name: Str) -> Size {
+  @positions.get((side, name)) else panic("the name is in the attempts that were fitted")
 }
 
 pub fn fit(attempts: [Attempt], settings: Settings) -> Fit {
@@ -49,11 +55,12 @@ pub fn fit(attempts: [Attempt], settings: Settings) -> Fit {
   loop {
     gradient = model.gradient(estimates)
     is_converged = model.is_near_minimum(gradient)
+    hessian = model.hessian(estimates)
     if is_converged or iterations == settings.max_iterations {
-      return Fit { is_converged, iterations, positions, estimates }
+      return Fit { is_converged, iterations, positions, estimates, curvatures: hessian.diagonal }
     }
 
-    step = model.hessian(estimates).solve(gradient)
+    step = hessian.solve(gradient)
     add_scaled(edit estimates, -model.safe_fraction(step), step)
     iterations += 1
   }

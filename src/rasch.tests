@@ -137,6 +137,23 @@ test "no iteration limit lets a fit claim to converge too early" (draws: List<Dr
   }
 }
 
+test "a margin comes from every attempt's chance at the final estimates" (draws: List<Draw>) {
+  log = log_of(draws)
+  penalty: Penalty = each(0.0001, 0.25, 50.0)
+  result = fit(log, Settings { penalty, max_iterations: each(1, 200) })
+  for side in Side.all {
+    for name in log.map(attempt => Text(attempt.name(side))) {
+      var sum = 0.0
+      for Attempt { climber, route, .. } in log.filter(attempt => attempt.name(side) == name) {
+        p = chance(result.estimate(:climber, climber), result.estimate(:route, route))
+        sum += p * (1.0 - p)
+      }
+
+      expect result.margin(side, name).is_near(2.0 / (penalty + sum).sqrt(), 1e-6)
+    }
+  }
+}
+
 test "a fit that converges on its last iteration has converged" {
   log = [sent("Ann", "Roof")]
   needed = fit_with(log, 0.25).iterations

@@ -7,7 +7,7 @@ import ./tallies { Tally }
 
 part proofs/ratings
 
-pub data Rating { name: Text, logits: Logits, tally: Tally }
+pub data Rating { name: Text, logits: Logits, margin: Logits, tally: Tally }
 
 // Both lists go from the highest estimate to the lowest, with ties in order of name.
 pub data Ranking {
@@ -219,7 +219,9 @@ fn rate(group: [Attempt], side: Side, fit: rasch.Fit) -> List<Rating> {
   var ratings = tallies.by_name(group, side).map((name, tally) => {
     logits = Logits.from_float(fit.estimate(side, name), :half_even)
       else panic("the penalty keeps every estimate finite")
-    Rating { name, logits, tally }
+    margin = Logits.from_float(fit.margin(side, name), :half_up)
+      else panic("the penalty keeps every margin finite")
+    Rating { name, logits, margin, tally }
   })
 
   ratings.sort_by(rating => (-rating.logits, rating.name[..]))

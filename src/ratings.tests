@@ -56,3 +56,9 @@ test "every attempt counts once for a climber and once for a route" (draws: List
     expect ratings.sum(rating => rating.tally.total()) == draws.size
   }
 }
+
+// 2 / sqrt(1 + 1020 / 4) is exactly 0.125.
+test "a margin that's halfway between two hundredths is rounded up" {
+  log = List.filled(510, sent("Ann", "Roof")) + List.filled(510, fell("Ann", "Roof"))
+  expect rank_groups(log, rasch.Settings { ..settings, penalty: 1.0 })[0].routes[0].margin == 0.13
+}

@@ -86,12 +86,14 @@ table Column | alignment: unicode.Align {
   grade      | :left
   posted     | :left
   estimate   | :right
+  margin     | :right
   successes  | :right
 }
 
 table columns(side: Side, has_posted: Bool) -> List<Column> {
-  :route | true => [:name, :grade, :posted, :estimate, :successes]
-  _      | _    => [:name, :grade, :estimate, :successes]
+  :route   | true  => [:name, :grade, :posted, :estimate, :margin, :successes]
+  :climber | true  => [:name, :grade, :estimate, :margin, :successes]
+  _        | false => [:name, :grade, :estimate, :successes]
 }
 
 table title(column: Column, side: Side) -> Text {
@@ -101,6 +103,7 @@ table title(column: Column, side: Side) -> Text {
   :posted    | _        => "Posted"
   :estimate  | :climber => "Ability"
   :estimate  | :route   => "Difficulty"
+  :margin    | _        => "Margin"
   :successes | _        => "Successes"
 }
 
@@ -133,6 +136,7 @@ fn cell(column: Column, rating: Rating, shift: Level, posted_grade: Size?, scale
     :grade => scale.label(level)
     :posted => if posted_grade is some(grade) { scale.grades[grade].name } else { "-" }
     :estimate => "{level}"
+    :margin => "{rating.margin}"
     :successes => "{rating.tally.successes} of {rating.tally.total()}"
   }
 }
