@@ -62,3 +62,23 @@ test "a route that's flagged or unposted isn't an anchor" {
   ]
   expect of(routes, Posted([Posting { route: "Roof", grade: 0 }]), scale.parse(scale_text)) is none
 }
+
+// The route is shifted by 1, and has a margin of 0.25. The grade b runs from -1 to 0.
+fn verdict(logits: Logits, grade: Letter = :b, failures: Size = 1) -> Disagreement? {
+  route = Rating { name: "Roof", logits, margin: 0.25, tally: Tally { successes: 1, failures } }
+  tags = Posted([Posting { route: "Roof", grade: Int(grade) }])
+  grades = scale.parse(scale_text) catch e { panic("{e.message}") }
+  disagreement(route, Level { hundredths: 100 }, tags, grades)
+}
+
+test "a route disagrees only if its whole margin is outside the posted grade" {
+  expect verdict(-0.74) == :harder and verdict(-0.75) is none
+  expect verdict(-2.26) == :easier and verdict(-2.25) is none
+}
+
+test "below the scale is easier than its first grade, and nothing is harder than its last" {
+  expect verdict(-3.26, :a) == :easier and verdict(-3.25, :a) is none
+  expect verdict(50, :d) is none
+}
+
+test "a flagged route never disagrees" { expect verdict(each(-50, 50), failures: 0) is none }

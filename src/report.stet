@@ -70,8 +70,8 @@ fn section(ranking: Ranking, scale: Scale, posted: Posted?) -> Text {
 
   "== {name}'s group: {climbers}, {routes}, {verdict} after {iterations} ==\n"
     + (if posted is none { "" } else { "{anchoring_line(anchored)}\n" })
-    + "\n{ratings_table(ranking.climbers, :climber, shift, scale, posted)}"
-    + "\n{ratings_table(ranking.routes, :route, shift, scale, posted)}"
+    + "\n{ratings_table(ranking, :climber, shift, scale, posted)}"
+    + "\n{ratings_table(ranking, :route, shift, scale, posted)}"
 }
 
 fn anchoring_line(anchored: Anchoring?) -> Text {
@@ -108,18 +108,24 @@ table title(column: Column, side: Side) -> Text {
 }
 
 fn ratings_table(
-  ratings: [Rating],
+  ranking: Ranking,
   side: Side,
   shift: Level,
   scale: Scale,
   posted: Posted?,
 ) -> Text {
+  ratings = if side == :climber { ranking.climbers } else { ranking.routes }
   shown = columns(side, posted is not none)
   rows = ratings.map(rating => {
     posted_grade = if side == :route { posted?.grades.get(rating.name) } else { none }
     var cells = shown.map(column => cell(column, rating, shift, posted_grade, scale))
     if rating.tally.flag() is some(flag) {
       cells.push("{describe(side, flag)}: grade set mostly by the penalty")
+    } else if side == :route
+        and ranking.is_converged
+        and posted is some(tags)
+        and anchoring.disagreement(rating, shift, tags, scale) is some(direction) {
+      cells.push("{direction.name} than posted")
     }
 
     cells

@@ -53,7 +53,7 @@ fn parse_grade(row: sheet.Row) -> Grade {
 }
 
 // Returns the index of the grade that `level` falls in, or none if it's below the easiest.
-fn Scale.position(self, level: Level) -> Int? {
+pub fn Scale.position(self, level: Level) -> Int? {
   @grades.find_last_where(grade => grade.from.units <= level.hundredths)
 }
 
