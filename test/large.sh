@@ -27,3 +27,24 @@ awk '$1 ~ /-route-/ { routes++; if (($4 - $2) ^ 2 > 0.25 ^ 2) { print "too far o
 
 { echo climber,route,outcome; LC_ALL=C sort -r rows; } | "$PROGRAM" - --scale scale.csv > reordered
 cmp report reordered
+
+# Post every route two grades above its level, but for one in each gym that's three higher still.
+awk 'BEGIN {
+  print "grade,from" > "wide.csv"
+  for (grade = 0; grade < 10; grade++) print "V" grade "," grade - 0.5 > "wide.csv"
+  for (n = 0; n < 200; n++) {
+    route = int(n / 2); level = route % 5 - 2
+    printf "%s-route-%d %d,V%d\n", n % 2 ? "north" : "south", route, level, level + (route ? 2 : 5)
+  }
+  for (n = 0; n < 100000; n++) print "retired-" n ",V1"
+}' > tags
+
+{ echo climber,route,outcome; cat rows; } > log.csv
+{ echo route,grade; cat tags; } > posted.csv
+"$PROGRAM" log.csv --scale wide.csv --posted posted.csv > anchored
+[ "$(grep -c '^Anchored on 100 routes' anchored)" = 2 ]
+[ "$(grep -c '^  retired-' anchored)" = 100000 ]
+[ "$(grep -c 'than posted$' anchored)" = 2 ]
+[ "$(grep -c -- '-route-0 .* easier than posted$' anchored)" = 2 ]
+awk '$1 ~ /-route-/ { routes++; if ($3 != "V" $2 + 2) { print "wrong grade: " $0; bad = 1 } }
+  END { exit bad || routes != 200 }' anchored
