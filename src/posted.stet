@@ -14,6 +14,12 @@ pub fn Posted.new(postings: [Posting]) -> Posted {
   Posted { grades: Map.of(postings.sorted(), posting => (posting.route, posting.grade)) }
 }
 
+pub proof fn shuffling_changes_nothing(postings: [Posting], shuffled: [Posting]) {
+  require is_permutation(postings, shuffled)
+
+  claim identical(Posted(postings), Posted(shuffled))
+}
+
 // Reads a file with the columns route and grade.
 pub fn parse(text: Str, scale: Scale) -> Posted {
   var postings = List<Posting>(), routes = Set<Text>()
@@ -41,9 +47,35 @@ fn parse_posting(row: sheet.Row, scale: Scale) -> Posting {
   Posting { route, grade }
 }
 
+spec fn is_tried(route: Str, log: [Attempt]) -> Bool {
+  any attempt in log { attempt.route == route }
+}
+
 // Returns the posted routes that aren't in the log, in order of name.
 pub fn Posted.untried(self, log: [Attempt]) -> List<Text> {
+  claim identical(result, @grades.keys().filter(route => not is_tried(route, log)))
+
   var tried = Set<Text>()
   for attempt in log { _ = tried.add(attempt.route) }
+  proof filter_same(
+    @grades.keys(),
+    route => not tried.has(route),
+    route => not is_tried(route, log),
+  )
   @grades.keys().filter(route => not tried.has(route))
+}
+
+pub proof fn untried_ignores_order(posted: Posted, log: [Attempt], shuffled: [Attempt]) {
+  require is_permutation(log, shuffled)
+
+  claim identical(posted.untried(log), posted.untried(shuffled))
+
+  prove every attempt in log { shuffled.has(attempt) }
+  prove every attempt in shuffled { log.has(attempt) }
+
+  filter_same(
+    posted.grades.keys(),
+    route => not is_tried(route, log),
+    route => not is_tried(route, shuffled),
+  )
 }

@@ -75,6 +75,7 @@ spec fn is_named_after_first_climber(ranking: Ranking) -> Bool {
 spec fn has_estimates_of(ratings: [Rating], side: Side, fit: rasch.Fit) -> Bool {
   every rating in ratings {
     Logits.from_float(fit.estimate(side, rating.name), :half_even) == rating.logits
+      and Logits.from_float(fit.margin(side, rating.name), :half_up) == rating.margin
   }
 }
 

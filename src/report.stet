@@ -3,7 +3,7 @@ import printf
 import unicode
 import ./anchoring { Anchoring }
 import ./attempts { Attempt, Side }
-import ./posted { Posted }
+import ./posted { Posted, untried_ignores_order }
 import ./rasch
 import ./ratings { Ranking, Rating }
 import ./scale { Level, Scale }
@@ -41,6 +41,8 @@ pub proof fn shuffling_changes_nothing(
   }
 
   prove identical(log.sorted(), shuffled.sorted())
+
+  if posted is some(tags) { untried_ignores_order(tags, log, shuffled) }
 }
 
 fn unlinked_warning(group_count: Int, has_posted: Bool) -> Text {

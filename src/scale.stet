@@ -18,6 +18,8 @@ pub Level is Shown {
 }
 
 pub fn Level.plus(self, logits: Logits) -> Level {
+  claim result.hundredths == @hundredths + logits.units
+
   Level { hundredths: @hundredths + logits.units }
 }
 
@@ -81,6 +83,15 @@ pub proof fn higher_estimate_never_gets_lower_grade(scale: Scale, low: Level, hi
 // as wide as the one before, so a scale of one grade has no middle.
 pub fn Scale.twice_middle(self, position: Size) -> i128 {
   require @grades.size > 1, position < @grades.size
+
+  spec from = @grades[position].from.units
+  claim result
+    == from
+      + if position + 1 < @grades.size {
+        @grades[position + 1].from.units
+      } else {
+        from + (from - @grades[position - 1].from.units)
+      }
 
   measured = min(position, @grades.size - 2)
   width = i128(@grades[measured + 1].from.units) - @grades[measured].from.units
