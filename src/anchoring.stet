@@ -55,7 +55,7 @@ pub fn of(routes: [Rating], posted: Posted, scale: Scale) -> Anchoring? {
   prove every low: Int, high: Int {
     if holds_most(low, high, twice_gaps(routes, posted, scale)) { low <= hundredths <= high }
   } by {
-    prove holds_most(low, high, gaps)
+    prove holds_most(low, high, gaps)  // Sorting changes no count.
     majority_holds_the_middle(gaps, low, high)
   }
 

@@ -70,9 +70,6 @@ pub proof fn untried_ignores_order(posted: Posted, log: [Attempt], shuffled: [At
 
   claim identical(posted.untried(log), posted.untried(shuffled))
 
-  prove every attempt in log { shuffled.has(attempt) }
-  prove every attempt in shuffled { log.has(attempt) }
-
   filter_same(
     posted.grades.keys(),
     route => not is_tried(route, log),
