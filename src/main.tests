@@ -36,14 +36,17 @@ const example_log: [u8] = embed "../example/log.csv"
 const example_scale: [u8] = embed "../example/scale.csv"
 const example_posted: [u8] = embed "../example/posted.csv"
 
+fn indented(text: Str) -> Text {
+  text.lines().map(line => if line.is_empty() { "" } else { "    {line}" }).join("\n")
+}
+
 test "the example prints what README.md shows" with scenarios {
   with_tool(() => {
     write_file("log.csv", example_log)
     write_file("scale.csv", example_scale)
     result = run_command("log.csv --scale scale.csv")
-    indented = result.stdout.lines().map(line => if line.is_empty() { "" } else { "    {line}" })
     expect result.exit_code == 0
-    expect readme.contains("That prints:\n\n{indented.join("\n")}\n\n## The files")
+    expect readme.contains("That prints:\n\n{indented(result.stdout)}\n\n## The files")
   })
 }
 
@@ -97,6 +100,13 @@ test "anchors one of the example's groups, and lists the routes that nobody trie
     """
   with_tool(() => {
     expect run_posted(example_log, example_scale, example_posted) == stdout
+  })
+}
+
+test "the example with posted grades prints what README.md shows" with scenarios {
+  with_tool(() => {
+    stdout = run_posted(example_log, example_scale, example_posted)
+    expect readme.contains("That prints:\n\n{indented(stdout)}\n\nThe fit is the same")
   })
 }
 
