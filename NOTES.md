@@ -1,7 +1,10 @@
 # Notes
 
 ## Open questions
-None.
+- Is a list for each group what staff want from `--hardest` when the log has several groups? Its
+  ticket describes one list, but that would rank one group's routes against another's, which SPEC.md
+  and rule 2 forbid. So each group gets its own, headed as in `Hardest routes in Ann's group:`, even
+  if all of them are anchored. A log with one group gets the ticket's `Hardest routes:`.
 
 ## What must always hold
 1. Shuffling the log or the posted grades never changes the report.
@@ -16,6 +19,9 @@ None.
 7. Posted grades move a whole group by one amount. Every difference, order, count and flag within it
    stays as it was.
 8. A flagged route's posted grade never moves anyone.
+9. A route that's listed among the hardest has the same grade as in its table, and carries the note
+   about the penalty exactly when it's flagged there.
+10. `--hardest` only adds lines. The rest of the report, and the exit code, are as without it.
 
 ## Other rules
 - Spaces around a cell are dropped, and the two Unicode spellings of an accented letter are one.
