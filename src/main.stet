@@ -5,6 +5,7 @@ import cli
 import io
 import system
 import ./attempts
+import ./hardest
 import ./posted
 import ./rasch
 import ./report
@@ -21,6 +22,7 @@ data Options {
   posted: cli.File?,  // a CSV file with the columns route and grade, to anchor the grades to
   penalty: rasch.Penalty = 0.25,  // how hard to pull estimates toward the average
   max_iterations: rasch.IterationLimit = 200,  // when to give up on converging
+  hardest: hardest.Place?,  // also list each group's N hardest routes, and any that tie with them
 }
 
 Options is cli.Cli {
@@ -56,7 +58,7 @@ fn make_report(options: Options) -> report.Report {
   log_name = options.log.file()?.text() else "standard input"
   log = load(options.log.path(), log_name, attempts.parse)
   settings = rasch.Settings { penalty: options.penalty, max_iterations: options.max_iterations }
-  report.of(log, grades, settings, posted_grades)
+  report.of(log, grades, settings, posted_grades, options.hardest)
 }
 
 fn main() -> u8 {

@@ -3,15 +3,24 @@ import printf
 import unicode
 import ./anchoring { Anchoring }
 import ./attempts { Attempt, Side }
+import ./hardest { Place }
 import ./posted { Posted, untried_ignores_order }
 import ./rasch
 import ./ratings { Ranking, Rating }
 import ./scale { Level, Scale }
 import ./tallies { Flag }
 
+const penalty_note = "grade set mostly by the penalty"
+
 pub data Report { text: Text, is_converged: Bool }
 
-pub fn of(attempts: [Attempt], scale: Scale, settings: rasch.Settings, posted: Posted?) -> Report {
+pub fn of(
+  attempts: [Attempt],
+  scale: Scale,
+  settings: rasch.Settings,
+  posted: Posted?,
+  last_place: Place?,
+) -> Report {
   rankings = ratings.rank_groups(attempts, settings)
   is_converged = rankings.all(ranking => ranking.is_converged)
   verdict = if is_converged { "converged" } else { "did NOT converge, so don't rely on the grades" }
@@ -22,6 +31,7 @@ pub fn of(attempts: [Attempt], scale: Scale, settings: rasch.Settings, posted: P
   }
 
   for ranking in rankings { text += "\n{section(ranking, scale, posted)}" }
+  if last_place is some(last) { text += hardest_lists(rankings, last, scale, posted) }
   if posted is some(tags) { text += untried_list(tags.untried(attempts)) }
 
   Report { text, is_converged }
@@ -33,11 +43,12 @@ pub proof fn shuffling_changes_nothing(
   scale: Scale,
   settings: rasch.Settings,
   posted: Posted?,
+  last_place: Place?,
 ) {
   require is_permutation(log, shuffled)
 
-  claim if of(log, scale, settings, posted) returns first {
-    if of(shuffled, scale, settings, posted) returns second { first == second }
+  claim if of(log, scale, settings, posted, last_place) returns first {
+    if of(shuffled, scale, settings, posted, last_place) returns second { first == second }
   }
 
   prove identical(log.sorted(), shuffled.sorted())
@@ -54,6 +65,28 @@ fn unlinked_warning(group_count: Int, has_posted: Bool) -> Text {
     """
 }
 
+// Each group has a list of its own, since one list would rank the groups against each other.
+fn hardest_lists(rankings: [Ranking], last_place: Place, scale: Scale, posted: Posted?) -> Text {
+  var text = ""
+  for ranking in rankings {
+    scope = if rankings.size > 1 { " in {group_name(ranking)}" } else { "" }
+    text += "\nHardest routes{scope}:\n"
+    shift = shift_of(anchor(ranking, scale, posted))
+    for entry in hardest.of(ranking.routes, last_place) {
+      text += hardest_line(entry, shift, scale)
+    }
+  }
+
+  text
+}
+
+fn hardest_line(entry: hardest.Entry, shift: Level, scale: Scale) -> Text {
+  name = printf.replace_control_chars(entry.route.name)
+  grade = printf.replace_control_chars(scale.label(shift.plus(entry.route.logits)))
+  note = if entry.route.tally.flag() is none { "" } else { ", {penalty_note}" }
+  "  {entry.place}. {name} ({grade}){note}\n"
+}
+
 fn untried_list(routes: [Text]) -> Text {
   if routes.is_empty() { return "" }
 
@@ -61,16 +94,25 @@ fn untried_list(routes: [Text]) -> Text {
   "\nPosted but not in the log:\n{lines.join("")}"
 }
 
+fn group_name(ranking: Ranking) -> Text {
+  "{printf.replace_control_chars(ranking.first_climber)}'s group"
+}
+
+fn anchor(ranking: Ranking, scale: Scale, posted: Posted?) -> Anchoring? {
+  if posted is some(tags) { anchoring.of(ranking.routes, tags, scale) } else { none }
+}
+
+fn shift_of(anchored: Anchoring?) -> Level { anchored?.shift else Level { hundredths: 0 } }
+
 fn section(ranking: Ranking, scale: Scale, posted: Posted?) -> Text {
-  name = printf.replace_control_chars(ranking.first_climber)
   climbers = ranking.climbers.size.with_noun("climber", "climbers")
   routes = ranking.routes.size.with_noun("route", "routes")
   verdict = if ranking.is_converged { "converged" } else { "NOT converged" }
   iterations = ranking.iterations.with_noun("iteration", "iterations")
-  anchored = if posted is some(tags) { anchoring.of(ranking.routes, tags, scale) } else { none }
-  shift = anchored?.shift else Level { hundredths: 0 }
+  anchored = anchor(ranking, scale, posted)
+  shift = shift_of(anchored)
 
-  "== {name}'s group: {climbers}, {routes}, {verdict} after {iterations} ==\n"
+  "== {group_name(ranking)}: {climbers}, {routes}, {verdict} after {iterations} ==\n"
     + (if posted is none { "" } else { "{anchoring_line(anchored)}\n" })
     + "\n{ratings_table(ranking, :climber, shift, scale, posted)}"
     + "\n{ratings_table(ranking, :route, shift, scale, posted)}"
@@ -122,7 +164,7 @@ fn ratings_table(
     posted_grade = if side == :route { posted?.grades.get(rating.name) } else { none }
     var cells = shown.map(column => cell(column, rating, shift, posted_grade, scale))
     if rating.tally.flag() is some(flag) {
-      cells.push("{describe(side, flag)}: grade set mostly by the penalty")
+      cells.push("{describe(side, flag)}: {penalty_note}")
     } else if side == :route
         and ranking.is_converged
         and posted is some(tags)

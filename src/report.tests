@@ -6,13 +6,14 @@ fn report_on(
   log: [Attempt],
   max_iterations: rasch.IterationLimit = 200,
   posted_rows: Str? = none,
+  last_place: Place? = none,
 ) -> Report {
   grades = scale.parse("grade,from\neasy,-1\nmiddling,0\nhard,1") catch e { panic("{e.message}") }
   tags = posted_rows.map(rows => {
     posted.parse("route,grade\n{rows}", grades) catch e { panic("{e.message}") }
   })
 
-  of(log, grades, rasch.Settings { penalty: 0.25, max_iterations }, tags)
+  of(log, grades, rasch.Settings { penalty: 0.25, max_iterations }, tags, last_place)
 }
 
 test "one group with mixed outcomes gets no warning and no flag" {
