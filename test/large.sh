@@ -48,3 +48,12 @@ awk 'BEGIN {
 [ "$(grep -c -- '-route-0 .* easier than posted$' anchored)" = 2 ]
 awk '$1 ~ /-route-/ { routes++; if ($3 != "V" $2 + 2) { print "wrong grade: " $0; bad = 1 } }
   END { exit bad || routes != 200 }' anchored
+
+# Each gym's 20 hardest routes are those of level 2, and listing them changes no other line.
+"$PROGRAM" log.csv --scale wide.csv --posted posted.csv --hardest 20 > listed
+for gym in north south; do
+  sed -n "/^Hardest routes in $gym-/,/^\$/p" listed > list
+  [ "$(grep -c '^  ' list)" = 20 ]
+  [ "$(grep -c "^  [0-9]*\. $gym-route-[0-9]* 2 (V4)\$" list)" = 20 ]
+done
+sed '/^Hardest routes/,/^$/d' listed | cmp - anchored
