@@ -58,7 +58,7 @@ spec fn is_rightly_flagged(rating: Rating, attempts: [Attempt], side: Side) -> B
   }
 }
 
-spec fn is_highest_first(ratings: [Rating]) -> Bool {
+pub spec fn is_highest_first(ratings: [Rating]) -> Bool {
   every j in 0..ratings.size {
     every i in 0..j {
       ratings[i].logits > ratings[j].logits

@@ -56,6 +56,25 @@ pub proof fn shuffling_changes_nothing(
   if posted is some(tags) { untried_ignores_order(tags, log, shuffled) }
 }
 
+// The lists go in before the untried routes, and change no other byte, nor the verdict.
+pub proof fn hardest_only_adds_text(
+  log: [Attempt],
+  scale: Scale,
+  settings: rasch.Settings,
+  posted: Posted?,
+  last_place: Place,
+) {
+  claim if of(log, scale, settings, posted, none) returns plain {
+    if of(log, scale, settings, posted, last_place) returns listed {
+      untried = if posted is some(tags) { untried_list(tags.untried(log)) } else { "" }
+      lists = hardest_lists(ratings.rank_groups(log, settings), last_place, scale, posted)
+      at = plain.text.size - untried.size
+      listed.is_converged == plain.is_converged
+        and listed.text.bytes == plain.text.bytes[..at] + lists.bytes + plain.text.bytes[at..]
+    }
+  }
+}
+
 fn unlinked_warning(group_count: Int, has_posted: Bool) -> Text {
   how = if has_posted { "by itself" } else { "around its own average" }
   """
@@ -67,6 +86,8 @@ fn unlinked_warning(group_count: Int, has_posted: Bool) -> Text {
 
 // Each group has a list of its own, since one list would rank the groups against each other.
 fn hardest_lists(rankings: [Ranking], last_place: Place, scale: Scale, posted: Posted?) -> Text {
+  proved require every ranking in rankings { ratings.is_highest_first(ranking.routes) }
+
   var text = ""
   for ranking in rankings {
     scope = if rankings.size > 1 { " in {group_name(ranking)}" } else { "" }
