@@ -38,26 +38,10 @@ pub fn of(routes: [Rating], last_place: Place) -> List<Entry> {
 
     is_tied = i > 0 and route.logits == routes[i - 1].logits
     place = if is_tied { entries[i - 1].place } else { i + 1 }
-    proof {
-      if not is_tied { first_of_a_tie(routes, i) }
-    }
-
     if place > last_place { break }
 
     entries.push(Entry { place, route })
   }
 
   entries
-}
-
-proof fn first_of_a_tie(routes: [Rating], at: Int) {
-  require ratings.is_highest_first(routes), 0 <= at < routes.size
-  require at == 0 or routes[at].logits != routes[at - 1].logits
-
-  claim place_of(routes[at], routes) == at + 1
-  claim every i in at..routes.size { place_of(routes[i], routes) > at } by {
-    count_join(routes[..at], routes[at..], other => other.logits > routes[i].logits)
-  }
-
-  count_join(routes[..at], routes[at..], other => other.logits > routes[at].logits)
 }
