@@ -113,6 +113,35 @@ There are two limits:
 - Anchoring can't reveal that all of a gym's tags are too soft, or too hard. The group just moves
   with them, so only a route that's out of line with the other tags stands out.
 
+## Listing the hardest routes
+`--hardest N` lists the N hardest routes after the tables, and before any posted routes that aren't
+in the log. N is a whole number, at least 1. The rest of the report and the exit code don't change,
+and the list is printed even if the fit didn't converge.
+
+A log with one group gets one list, headed `Hardest routes:`. Groups can't be ranked against each
+other, so if there are several, anchored or not, each gets a list of its own.
+
+    out/routegrade example/log.csv --scale example/scale.csv --hardest 2
+
+That adds:
+
+    Hardest routes in Ann's group:
+      1. Black Roof (V4)
+      2. Red Arete (V3)
+
+    Hardest routes in Eve's group:
+      1. Kids' Cave (V4)
+      2. Kids' Ladder (V1), grade set mostly by the penalty
+
+- **Places** go by the printed difficulty. Routes that tie share a place and come in order of name,
+  and the next place skips: 1, 2, 2, 4.
+- **Every route whose place is N or less is listed,** so a tie is never cut. If a group has fewer
+  than N routes, all are listed.
+- **The grade** is the one in the route's table, so with `--posted` it's the anchored grade, and not
+  the setters'.
+- **A flagged route** takes its place like any other, with the note about the penalty. `harder than
+  posted` and `easier than posted` aren't repeated.
+
 ## The fit
 The chance of success is `logistic(ability - difficulty)`. Newton's method maximizes the
 log-likelihood, less `penalty / 2` times the sum of the squared estimates, for each group by itself.
@@ -151,8 +180,16 @@ Proved of the step that compares a group's routes with the posted grades:
 - Given the shift, an anchor is found harder or easier than posted exactly when its whole margin
   lies above or below the posted grade. No other route is.
 
+Proved of the step that picks a group's hardest routes:
+- A route's place is one more than the number of harder routes in its group. It's picked exactly
+  when that's N or less, and keeps its order, estimate and counts.
+- Every route that's left off is easier than all that are picked. At least N are picked, or all if
+  there are fewer.
+
 Proved of the other parts:
 - The same attempts and posted grades, in any order, give the same report, byte for byte.
+- Asking for the hardest routes inserts text at one point in the report. It changes no other byte,
+  nor the verdict that sets the exit code.
 - The routes that are found to be untried are exactly the posted ones that aren't in the log.
 - The scale gives an estimate the grade whose range holds it, and never gives a higher estimate a
   lower grade.
@@ -180,4 +217,7 @@ Only tested:
 - Printing what anchoring found: that every row of a group moves by its shift and keeps its order,
   counts and flag, that a group that didn't converge gets no remarks, and that untried routes are
   in order of name. The tables are compared with a slow model on generated logs.
+- Printing the hardest routes: that each group has its own list, and that each line has its place,
+  the name and grade in the route's table, and the note exactly when it's flagged there. The lists
+  are compared with a slow model that reads the printed tables, on generated logs.
 - The exit code for a bad option, and 141.

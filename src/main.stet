@@ -1,4 +1,4 @@
-// routegrade LOG --scale FILE [--posted FILE]
+// routegrade LOG --scale FILE [--posted FILE] [--hardest N]
 //
 // Reads the files and prints the report. No other module uses a port.
 import cli

@@ -436,6 +436,7 @@ test "each group's hardest routes are listed apart" with scenarios {
     tables = run_command("log.csv --scale scale.csv").stdout
     expect run_command("log.csv --scale scale.csv --hardest 2")
       == CommandResult { stdout: "{tables}\n{lists}" }
+    expect readme.contains("That adds:\n\n{indented(lists)}\n\n- ")
   })
 }
 
