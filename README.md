@@ -158,51 +158,55 @@ option or file, and 3 if the report couldn't be written. If its reader goes away
 the command ends quietly with 141.
 
 ## What's proved, and what's tested
-The proofs are about runs that finish. None says that the program can't panic or run out of memory.
+The proofs cover the steps between reading the files and laying out the report. Those two ends are
+only tested, so no proof says that every row of a file is read, or that each result is printed in
+the right place. Below, "the log" means the attempts that were read. Nor does any proof say that the
+program can't crash or run out of memory.
 
-Proved of the step that turns a list of attempts into rankings:
+Proved of the rankings:
 - Every climber and route in the log is listed exactly once, and nobody else is.
 - Two of them share a group exactly when a chain of attempts links them.
-- Each has their true counts of successes and failures in the whole log, and those counts earn a
-  flag exactly when all of their attempts ended the same way.
-- A group's ranking is worked out from its own attempts alone, so no other group affects it. Its
-  estimates and margins are its fit's, rounded to two places, and its verdict is its fit's.
+- Each has the right counts of successes and failures, and is flagged exactly when all of their
+  attempts ended the same way.
+- A group's ranking depends on its own attempts alone. Its estimates and margins come from its own
+  fit, rounded to two places, and so does whether it converged.
 - Each list runs from the highest estimate to the lowest, with ties in order of name. A group is
   called after its first climber by name, and the groups are in that order.
+- The scale gives an estimate the grade whose range holds it, so a higher estimate never gets a
+  lower grade.
 
-Proved of the step that compares a group's routes with the posted grades:
-- The group is anchored exactly when it has a posted route that isn't flagged, and the count of
+Proved of anchoring:
+- A group is anchored exactly when it has a posted route that isn't flagged, and the count of
   anchors is right.
-- Its shift is the median gap, rounded once as above. If most of the gaps lie between two numbers
-  of two places, so does the shift, however wrong the other tags are.
+- Its shift is the median gap, rounded as described above. So if more than half of the gaps are
+  between, say, 1.00 and 1.50, the shift is too, however wrong the other posted grades are.
 - No other posted grade affects the shift: not a flagged route's, another group's or an untried
   route's.
-- Given the shift, an anchor is found harder or easier than posted exactly when its whole margin
-  lies above or below the posted grade. No other route is.
+- An anchor is found harder or easier than posted exactly when its shifted difficulty, give or take
+  its margin, lies wholly above or below the posted grade. No other route is.
+- The routes that are found to be untried are exactly the posted ones that aren't in the log.
 
-Proved of the step that picks a group's hardest routes:
+Proved of the hardest routes:
 - A route's place is one more than the number of harder routes in its group. It's picked exactly
-  when that's N or less, and keeps its order, estimate and counts.
+  when its place is N or less, and keeps its order, estimate and counts.
 - Every route that's left off is easier than all that are picked. At least N are picked, or all if
   there are fewer.
+- Asking for them inserts text at one point in the report. It changes no other byte, nor whether
+  the fit counts as converged.
 
-Proved of the other parts:
+Proved of the whole run:
 - The same attempts and posted grades, in any order, give the same report, byte for byte.
-- Asking for the hardest routes inserts text at one point in the report. It changes no other byte,
-  nor the verdict that sets the exit code.
-- The routes that are found to be untried are exactly the posted ones that aren't in the log.
-- The scale gives an estimate the grade whose range holds it, and never gives a higher estimate a
-  lower grade.
-- The counts that the fit starts from have every attempt once, under its own climber and route. The
-  fit gives up at the iteration limit, and no sooner.
-- Once the options are accepted, the exit code is 2 if a file is refused, and no report is printed.
-  It's 3 if writing the report fails. Otherwise the whole report was printed, and the code is 0 or 1
-  by the report's verdict.
+- The fit starts from counts that have every attempt once, under its own climber and route. It
+  gives up at the iteration limit, and no sooner.
+- If a file is refused, the exit code is 2 and no report is printed. If writing the report fails,
+  it's 3. Otherwise the whole report was printed, and it's 0 if the report counts as converged, or
+  else 1. This leaves out a bad option and a reader that goes away.
 
 Checked on every run:
-- "Converged" is only said if the gradient that's computed at the final estimates has no entry above
-  0.0001 times the penalty. It's proved that this check can't be missed or loosened. That it gives
-  the accuracy above is argued in a comment in src/rasch.stet, and tested.
+- A group's fit counts as converged only if it passes a test: at its final estimates, no entry of
+  the gradient is further from 0 than 0.0001 times the penalty. It's proved that no fit skips this
+  test, but not that the gradient is computed correctly. So the accuracy of 0.0001 logits isn't
+  proved. It's argued in a comment in src/rasch.stet, and tested.
 - An estimate that isn't finite would stop the program.
 
 Only tested:
