@@ -1,10 +1,7 @@
 # Notes
 
 ## Open questions
-- Is a list for each group what staff want from `--hardest` when the log has several groups? Its
-  ticket describes one list, but that would rank one group's routes against another's, which SPEC.md
-  and rule 2 forbid. So each group gets its own, headed as in `Hardest routes in Ann's group:`, even
-  if all of them are anchored. A log with one group gets the ticket's `Hardest routes:`.
+None.
 
 ## What must always hold
 1. Shuffling the log or the posted grades never changes the report.
@@ -22,6 +19,7 @@
 9. A route that's listed among the hardest has the same grade as in its table, and carries the note
    about the penalty exactly when it's flagged there.
 10. `--hardest` only adds lines. The rest of the report, and the exit code, are as without it.
+11. Each group gets its own list of hardest routes, anchored or not.
 
 ## Other rules
 - Spaces around a cell are dropped, and the two Unicode spellings of an accented letter are one.
