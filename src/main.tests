@@ -470,6 +470,30 @@ test "the defaults are the ones that README.md gives" with scenarios {
   })
 }
 
+// Runs a gym whose grades are 1.1 logits apart, and whose routes are all correctly posted. Everyone
+// climbs within a grade of their own, and succeeds as often as the model predicts.
+fn run_known_gym(top_grade: Int, climbers_per_grade: Int, routes_per_grade: Int) -> Text {
+  var grades = "grade,from\n", tags = "route,grade\n", records = List<(Text, Int)>()
+  for grade in 0..=top_grade {
+    grades += "V{grade},{scale.Logits.units(110 * grade)}\n"
+    for route in 0..routes_per_grade {
+      tags += "route-{grade}-{route},V{grade}\n"
+      for level in max(grade - 1, 0)..=min(grade + 1, top_grade) {
+        for climber in 0..climbers_per_grade {
+          records.push(("climber-{level}-{climber},route-{grade}-{route}", 2 + level - grade))
+        }
+      }
+    }
+  }
+
+  gym_log = log_with(records.map(((names, successes)) => (names[..], successes, 4 - successes)))
+  run_posted(gym_log, grades, tags)
+}
+
+test "the default penalty gets no correct tag disputed from V0 to V10" with scenarios {
+  with_tool(() => { expect run_known_gym(10, 10, 3).count("than posted") == 0 })
+}
+
 // 1.68 solves 0.02x = 1 - logistic(2x).
 test "a weaker penalty lets a perfect record go further" with scenarios {
   with_tool(() => {
