@@ -494,6 +494,25 @@ test "the default penalty gets no correct tag disputed from V0 to V10" with scen
   with_tool(() => { expect run_known_gym(10, 10, 3).count("than posted") == 0 })
 }
 
+// Any penalty squeezes a wider or a thinner gym more, as README.md warns.
+test "by default, a well-tried route is within a grade of the truth, and isn't disputed" (
+  shape: (u8, u8, u8),
+) with scenarios {
+  (top_grade, climbers, routes) =
+    (10 - Int(shape.0) % 10, 10 + Int(shape.1) % 6, 3 + Int(shape.2) % 3)
+  with_tool(() => {
+    stdout = run_known_gym(top_grade, climbers, routes)
+    rows = stdout.lines().filter(line => line.starts_with("route-"))
+    expect rows.size == (top_grade + 1) * routes
+    for row in rows {
+      [found, truth] = row.words().filter_map(word => (try word.strip_prefix("V")).to_int())
+        else panic("a row has a grade and a posted grade")
+      expect (found - truth).abs() <= 1
+      expect not row.ends_with("than posted")
+    }
+  })
+}
+
 // 1.68 solves 0.02x = 1 - logistic(2x).
 test "a weaker penalty lets a perfect record go further" with scenarios {
   with_tool(() => {
