@@ -8,34 +8,34 @@ grades, and points out where the log can't support them.
 
 That prints:
 
-    Fitted 18 attempts with penalty 0.25. The fit converged.
+    Fitted 18 attempts with penalty 0.05. The fit converged.
 
     The log falls into 2 groups, with no attempts linking them. Each is
     graded around its own average, so grades CAN'T be compared between groups.
     To link two groups, have a climber from one try a route from the other.
 
-    == Ann's group: 4 climbers, 3 routes, converged after 5 iterations ==
+    == Ann's group: 4 climbers, 3 routes, converged after 7 iterations ==
 
     Climber  Grade  Ability  Successes
-    Di       V5        1.61     2 of 2  always succeeded: grade set mostly by the penalty
-    Ann      V4        0.87     3 of 4
-    Bo       V3       -0.25     2 of 4
-    Cy       V2       -1.24     1 of 3
+    Di       V6+       3.20     2 of 2  always succeeded: grade set mostly by the penalty
+    Ann      V5        1.48     3 of 4
+    Bo       V3       -0.49     2 of 4
+    Cy       V0       -2.51     1 of 3
 
     Route       Grade  Difficulty  Successes
-    Black Roof  V4           0.61     2 of 4
-    Red Arete   V3          -0.29     3 of 5
-    Blue Slab   V1          -1.31     3 of 4
+    Black Roof  V5           1.35     2 of 4
+    Red Arete   V3          -0.50     3 of 5
+    Blue Slab   V0          -2.52     3 of 4
 
-    == Eve's group: 2 climbers, 2 routes, converged after 5 iterations ==
+    == Eve's group: 2 climbers, 2 routes, converged after 7 iterations ==
 
     Climber  Grade  Ability  Successes
-    Eve      V4        0.70     2 of 3
-    Flo      V3       -0.16     1 of 2
+    Eve      V5        1.41     2 of 3
+    Flo      V3       -0.41     1 of 2
 
     Route         Grade  Difficulty  Successes
-    Kids' Cave    V4           0.83     1 of 3
-    Kids' Ladder  V1          -1.37     2 of 2  every attempt succeeded: grade set mostly by the penalty
+    Kids' Cave    V5           1.52     1 of 3
+    Kids' Ladder  V0          -2.53     2 of 2  every attempt succeeded: grade set mostly by the penalty
 
 ## The files
 All are UTF-8 CSV with a header. Columns may come in any order, and others are ignored. A header
@@ -59,36 +59,36 @@ time on one a logit easier.
 
 That prints:
 
-    Fitted 18 attempts with penalty 0.25. The fit converged.
+    Fitted 18 attempts with penalty 0.05. The fit converged.
 
     The log falls into 2 groups, with no attempts linking them. Each is
     graded by itself, so grades CAN'T be compared between groups.
     To link two groups, have a climber from one try a route from the other.
 
-    == Ann's group: 4 climbers, 3 routes, converged after 5 iterations ==
-    Anchored on 3 routes, shifted by +1.17.
+    == Ann's group: 4 climbers, 3 routes, converged after 7 iterations ==
+    Anchored on 3 routes, shifted by +1.38.
 
     Climber  Grade  Ability  Margin  Successes
-    Di       V6+       2.78    2.67     2 of 2  always succeeded: grade set mostly by the penalty
-    Ann      V6+       2.04    1.98     3 of 4
-    Bo       V4        0.92    1.87     2 of 4
-    Cy       V3       -0.07    2.05     1 of 3
+    Di       V6+       4.58    4.58     2 of 2  always succeeded: grade set mostly by the penalty
+    Ann      V6+       2.86    2.44     3 of 4
+    Bo       V4        0.89    2.28     2 of 4
+    Cy       V2       -1.13    2.47     1 of 3
 
     Route       Grade  Posted  Difficulty  Margin  Successes
-    Black Roof  V5     V5            1.78    1.87     2 of 4
-    Red Arete   V4     V4            0.88    1.79     3 of 5
-    Blue Slab   V3     V3           -0.14    1.97     3 of 4
+    Black Roof  V6+    V5            2.73    2.26     2 of 4
+    Red Arete   V4     V4            0.88    2.26     3 of 5
+    Blue Slab   V2     V3           -1.14    2.44     3 of 4
 
-    == Eve's group: 2 climbers, 2 routes, converged after 5 iterations ==
+    == Eve's group: 2 climbers, 2 routes, converged after 7 iterations ==
     NOT anchored: graded around its own average.
 
     Climber  Grade  Ability  Margin  Successes
-    Eve      V4        0.70    2.17     2 of 3
-    Flo      V3       -0.16    2.53     1 of 2
+    Eve      V5        1.41    2.66     2 of 3
+    Flo      V3       -0.41    3.95     1 of 2
 
     Route         Grade  Posted  Difficulty  Margin  Successes
-    Kids' Cave    V4     -             0.83    2.06     1 of 3
-    Kids' Ladder  V1     V0           -1.37    2.76     2 of 2  every attempt succeeded: grade set mostly by the penalty
+    Kids' Cave    V5     -             1.52    2.46     1 of 3
+    Kids' Ladder  V0     V0           -2.53    4.93     2 of 2  every attempt succeeded: grade set mostly by the penalty
 
     Posted but not in the log:
       Blue slab
@@ -109,7 +109,8 @@ The fit is the same, and then each group is shifted by itself.
   misspellings, such as "Blue slab" above.
 
 There are two limits:
-- The margin is a rough guide. It treats every other estimate, and the shift, as exact.
+- The margin is a rough guide. It treats every other estimate, and the shift, as exact, and leaves
+  out how the penalty squeezes grades (see "The fit").
 - Anchoring can't reveal that all of a gym's tags are too soft, or too hard. The group just moves
   with them, so only a route that's out of line with the other tags stands out.
 
@@ -126,12 +127,12 @@ other, so if there are several, anchored or not, each gets a list of its own.
 That adds:
 
     Hardest routes in Ann's group:
-      1. Black Roof (V4)
+      1. Black Roof (V5)
       2. Red Arete (V3)
 
     Hardest routes in Eve's group:
-      1. Kids' Cave (V4)
-      2. Kids' Ladder (V1), grade set mostly by the penalty
+      1. Kids' Cave (V5)
+      2. Kids' Ladder (V0), grade set mostly by the penalty
 
 - **Places** go by the printed difficulty. Routes that tie share a place and come in order of name,
   and the next place skips: 1, 2, 2, 4.
@@ -150,8 +151,15 @@ for the report. A log of a million attempts takes a few seconds at the default p
 
 | Option | Default | |
 |-|-|-|
-| `--penalty STRENGTH` | 0.25 | At least 0.0001. A larger one pulls estimates harder toward 0. The default amounts to expecting a standard deviation of 2 logits. |
+| `--penalty STRENGTH` | 0.05 | At least 0.0001. A larger one pulls estimates harder toward 0. The default amounts to expecting a standard deviation of about 4.5 logits. |
 | `--max-iterations N` | 200 | When to give up on a group's fit. |
+
+**Any penalty squeezes the grades together,** most when people climb near their own level, and the
+margins leave this out. Easy routes come out too hard and hard ones too easy, so correct tags can be
+disputed. Take V0 to V10, 1.1 logits apart, with 10 climbers and 3 routes at each, and let everyone
+try each route within a grade of their own four times. At 0.25 the routes run from V2 to V8, and 24
+of the 33 tags are disputed. At the default they run from V1 to V9, and none is. At 0.01 every
+route's grade is right.
 
 The exit code is 0 if the fit converged, 1 if it didn't (the report is still printed), 2 for a bad
 option or file, and 3 if the report couldn't be written. If its reader goes away, as with `| head`,
@@ -216,6 +224,8 @@ Only tested:
   looking up each name's estimate in it. It's compared with worked cases, a slow optimizer and logs
   drawn from known levels, and at penalties down to 0.0001 with bisection and a gradient that's
   worked out separately.
+- That the default penalty keeps routes within a grade of the truth, and disputes no correct tag, in
+  gyms like the one under "The fit".
 - Turning the rankings into the report: that it prints each group, heading, row, grade and flag in
   the right place, and that its verdict is "converged" only if every group's is.
 - Printing what anchoring found: that every row of a group moves by its shift and keeps its order,

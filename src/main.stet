@@ -20,7 +20,7 @@ data Options {
   log: cli.FileOrDash,
   scale: cli.File,  // a CSV file with the columns grade and from (in logits), easiest first
   posted: cli.File?,  // a CSV file with the columns route and grade, to anchor the grades to
-  penalty: rasch.Penalty = 0.25,  // how hard to pull estimates toward the average
+  penalty: rasch.Penalty = 0.05,  // how hard to pull estimates toward the average
   max_iterations: rasch.IterationLimit = 200,  // when to give up on converging
   hardest: hardest.Place?,  // also list each group's N hardest routes, and any that tie with them
 }

@@ -17,7 +17,7 @@ awk 'BEGIN {
 }' > rows
 
 { echo climber,route,outcome; cat rows; } | "$PROGRAM" - --scale scale.csv > report
-grep -qF 'Fitted 1,000,000 attempts with penalty 0.25. The fit converged.' report
+grep -qF 'Fitted 1,000,000 attempts with penalty 0.05. The fit converged.' report
 grep -qF 'The log falls into 2 groups' report
 [ "$(grep -c 'group: 5,000 climbers, 100 routes, converged' report)" = 2 ]
 

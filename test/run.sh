@@ -23,7 +23,7 @@ printf 'grade,from\nV0,-1\nV1,0\n' > scale.csv
 
 expect_exit 0 "$PROGRAM" log.csv --scale scale.csv
 expect_text out 'The fit converged.'
-expect_text out 'Ann      V1        0.74'
+expect_text out 'Ann      V1        1.32'
 
 expect_exit 1 "$PROGRAM" log.csv --scale scale.csv --max-iterations 1
 expect_text out 'did NOT converge'
