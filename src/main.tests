@@ -550,6 +550,34 @@ test "the fit runs for as many iterations as the option allows" with scenarios {
   })
 }
 
+test "columns whose names are blank are ignored" with scenarios {
+  spaced_log = """
+    climber, route, outcome, ,\u{20}
+    Ann, Roof, success, ,\u{20}
+    Ann, Roof, failure,"wet, cold","slipped
+    at the lip"
+    Ann, Roof, success, ,\u{20}
+
+    """
+  stdout = """
+    Fitted 3 attempts with penalty 0.05. The fit converged.
+
+    == Ann's group: 1 climber, 1 route, converged after 4 iterations ==
+
+    Climber  Grade  Ability  Successes
+    Ann      V1        0.33     2 of 3
+
+    Route  Grade  Difficulty  Successes
+    Roof   V0          -0.33     2 of 3
+
+    """
+  with_tool(() => {
+    write_file("log.csv", spaced_log)
+    write_file("scale.csv", "grade, , from, \nV0, , -1, \nV1, , 0, \n")
+    expect run_command("log.csv --scale scale.csv") == CommandResult { stdout }
+  })
+}
+
 test "a bad file is named, and no report is printed" with scenarios {
   with_tool(() => {
     write_file("latin1.csv", concat([log, [0xe9]]))
