@@ -52,3 +52,40 @@ test "a mark that changes how a letter or an emoji is drawn is kept" {
   name = each(persian, woman_climbing, flag_of_wales)
   expect read_name(name) == name
 }
+
+// Reads the columns a and b, and returns the rows or else what's wrong.
+fn read_pairs(text: Str) -> Text {
+  var pairs = List<Text>()
+  each_row(
+    text,
+    ["a", "b"],
+    row => "{row.name("a")}={row.name("b")}",
+    (_, pair) => { pairs.push(pair) },
+  ) catch e {
+    return e.message
+  }
+
+  pairs.join(" ")
+}
+
+table Blank        | typed: Str {
+  empty            | ""
+  space            | " "
+  spaces           | "  "
+  tab              | "\t"
+  no_break_space   | "\u{a0}"
+  zero_width_space | "\u{200b}"
+  quoted           | `" "`
+}
+
+test "unnamed columns change nothing, and don't hide a repeated name" (added: List<(Blank, u8)>) {
+  (third, expected) = each(("c", "1=2"), (" A", "line 1: two columns have the same name"))
+  var names: List<Text> = ["a", "b", third], cells: List<Text> = ["1", "2", "3"]
+  for (blank, position) in added {
+    at = Int(position) % (names.size + 1)
+    names.insert(at, blank.typed)
+    cells.insert(at, blank.typed)
+  }
+
+  expect read_pairs("{names.join(",")}\n{cells.join(",")}") == expected
+}
