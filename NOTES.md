@@ -20,6 +20,7 @@ None.
    about the penalty exactly when it's flagged there.
 10. `--hardest` only adds lines. The rest of the report, and the exit code, are as without it.
 11. Each group gets its own list of hardest routes, anchored or not.
+12. Adding unnamed empty columns to a file never changes the report.
 
 ## Other rules
 - Spaces around a cell are dropped, and the two Unicode spellings of an accented letter are one.
@@ -28,8 +29,8 @@ None.
   to match exactly, so "Ann" and "ann" are two climbers.
 - Case doesn't matter in a column's name or an outcome.
 - A climber and a route with the same name are unrelated.
-- A file with no rows, a header that names any column twice, a blank name, and a scale with a
-  repeated grade or a `from` that doesn't rise are refused.
+- A file with no rows, a header that names any column twice, a blank climber, route or grade, and a
+  scale with a repeated grade or a `from` that doesn't rise are refused.
 - A quoted cell can't have spaces outside its quotes. A quote inside a cell, as in 6" crack, has to
   be doubled and the cell quoted, as a spreadsheet does.
 - An empty line is skipped. A row of only spaces or commas is refused.

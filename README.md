@@ -39,7 +39,8 @@ That prints:
 
 ## The files
 All are UTF-8 CSV with a header. Columns may come in any order, and others are ignored. A header
-that repeats a column is refused, even if that column would be ignored.
+that repeats a column is refused, even if that column would be ignored. Columns whose names are
+blank are ignored, however many there are.
 
 - **The log** has the columns `climber`, `route` and `outcome`, which is `success` or `failure`.
   Each row is one attempt. Give `-` as its name to read standard input.

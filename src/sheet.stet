@@ -18,17 +18,22 @@ pub fn each_row<T: Owned>(
   handle: fn(Row, T) fails Invalid,
 ) {
   {
-    var reader = csv.named_reader(text, ',')
-    titles = reader.names  // As they were written, with any line breaks at their ends.
-    reader.rename_columns(name => unicode.trim(name).lower_ascii())
-    if columns.first_where(column => not reader.names.has(column)) is some(missing) {
+    // csv.named_reader would take two names that are only spaces for a repeat.
+    var reader = csv.reader(text, ',')
+    titles = if reader.next() { reader.row } else { List<Text>() }
+    names = titles.map(title => unicode.trim(title).lower_ascii())
+    header = Row { names, cells: titles, line: reader.line }
+    if repeats_a_name(names) {
+      fail csv.ParseError { line: header.line, kind: :duplicate_column }
+    }
+
+    if columns.first_where(column => not names.has(column)) is some(missing) {
       fail Invalid { message: "the header has no column named {missing}" }
     }
 
     // A stray quote in the header can add to its columns, so its size says nothing of a row's.
-    last_needed = reader.names.find_last_where(name => columns.has(name))
-      else panic("the columns were just found")
-    header = Row { names: reader.names, cells: titles, line: reader.line }
+    last_needed =
+      names.find_last_where(name => columns.has(name)) else panic("the columns were just found")
     if header.count_joined_rows(parse, min_cells: last_needed + 1) > 0 {
       fail header.invalid(stray_quote)
     }
@@ -38,7 +43,11 @@ pub fn each_row<T: Owned>(
     }
 
     loop {
-      row = Row { names: reader.names, cells: reader.row, line: reader.line }
+      row = Row { names, cells: reader.row, line: reader.line }
+      if row.cells.size != names.size {
+        fail csv.ParseError { line: row.line, kind: :wrong_cell_count }
+      }
+
       if row.count_joined_rows(parse, min_cells: row.cells.size) > 1 {
         fail row.invalid(stray_quote)
       }
@@ -49,6 +58,11 @@ pub fn each_row<T: Owned>(
   } catch csv.ParseError(e) {
     fail Invalid { message: "line {e.line}: {e.kind.message()}" }
   }
+}
+
+fn repeats_a_name(names: [Text]) -> Bool {
+  not_blank = names.filter(name => not unicode.trim(as_seen(name)).is_empty())
+  Set.of(not_blank).size < not_blank.size
 }
 
 // Two stray quotes, such as ditto marks, make one cell of all the rows between them, and that's
