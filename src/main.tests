@@ -578,6 +578,41 @@ test "columns whose names are blank are ignored" with scenarios {
   })
 }
 
+const mend_the_cell = "a cell holds both a line break and a comma: "
+  + "write out any ditto marks, close any open quote, or take one of the two out of the cell"
+
+test "a log whose ditto marks join two rows is refused" with scenarios {
+  dittoed = each(
+    """
+      climber,route,outcome,date,wall,setter
+      Ann,Roof,success,6 Jan,Cave,Jo
+      Bo,Roof,success,",","
+      Cy,Roof,failure,",","
+
+      """,
+    """
+      climber,route,outcome,notes
+      Ann,Roof,success,wet
+      Bo,Roof,success,"
+      Cy,Roof,fail,"
+
+      """,
+  )
+  with_tool(() => {
+    write_file("log.csv", dittoed)
+    expect run_command("log.csv --scale scale.csv") == refusal("log.csv: line 3: {mend_the_cell}")
+  })
+}
+
+test "so is an honest note that has both a line break and a comma" with scenarios {
+  with_tool(() => {
+    write_file("scale.csv", example_scale)
+    write_file("posted.csv", "route,grade,notes\nRoof,V4,\"reset on Monday,\nnew holds\"\n")
+    expect run_command("log.csv --scale scale.csv --posted posted.csv")
+      == refusal("posted.csv: line 2: {mend_the_cell}")
+  })
+}
+
 test "a bad file is named, and no report is printed" with scenarios {
   with_tool(() => {
     write_file("latin1.csv", concat([log, [0xe9]]))
