@@ -1,7 +1,12 @@
 # Notes
 
 ## Open questions
-None.
+- May a few files be refused that have no cell with both a line break and a comma? The ticket on
+  ditto marks asks for that one rule, but by itself it breaks rule 6. Under six columns,
+  `Bo,Roof,success,",","` and then `",",failure,6 Jan,Cave,"` would be read as one attempt. So such
+  files are refused too, as "Other rules" says.
+- Should a note that's only a line break be refused? It's accepted. But two rows that are both too
+  short, and are joined by ditto marks into exactly one row's worth of cells, look just the same.
 
 ## What must always hold
 1. Shuffling the log or the posted grades never changes the report.
@@ -13,6 +18,7 @@ None.
 5. A grade is the one that the scale gives the estimate beside it, so a higher estimate never gets
    a lower grade.
 6. Every attempt counts once. A row that can't be understood stops the run, and is never skipped.
+   Wherever ditto marks stand, every row is read as a row of its own, or the file is refused.
 7. Posted grades move a whole group by one amount. Every difference, order, count and flag within it
    stays as it was.
 8. A flagged route's posted grade never moves anyone.
@@ -34,9 +40,12 @@ None.
 - A quoted cell can't have spaces outside its quotes. A quote inside a cell, as in 6" crack, has to
   be doubled and the cell quoted, as a spreadsheet does.
 - An empty line is skipped. A row of only spaces or commas is refused.
-- A quoted cell may run over several lines, but not over several rows, as it does between two ditto
-  marks ("). It's refused if two of its lines are valid rows by themselves, or if it joins one to
-  the header.
+- A line break is an LF or a CR. A quoted cell that has one and no comma is accepted, except where
+  it would hide a row:
+  - The header runs on, after its needed columns, into a line that's a valid row by itself.
+  - The cell is blank, as between a ditto mark that ends a line and one that starts the next, and a
+    later cell isn't. Also, either a cell in its row starts with a comma, as between two more ditto
+    marks, or the header has a line break in or after its last needed column.
 - Estimates are rounded to two places before they're graded and ranked. Ties go by name.
 - Names sort by code point, so capitals come first. A group is called after the climber whose name
   sorts first, and groups are printed in that order.

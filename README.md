@@ -51,6 +51,11 @@ blank are ignored, however many there are.
   the setters' grades for some or all routes. Each grade has to be on the scale, no route may be
   listed twice, and the scale needs at least two grades.
 
+**A cell that holds both a line break and a comma is refused,** in any of the files or their headers,
+even if the break is at its start or end. That's because CSV makes one cell of everything between
+two ditto marks (`"`), so rows would vanish. It refuses some honest notes too. Take the commas or
+the line breaks out of those.
+
 To set up a scale, note that 0 logits is the average of a group's climbers and routes, unless the
 group is anchored. A climber succeeds half the time on a route at their own level, and 73% of the
 time on one a logit easier.
@@ -220,7 +225,8 @@ Checked on every run:
 
 Only tested:
 - Reading the options and the files, refusing bad ones, and handing all that was read to the ranking
-  and anchoring steps. That includes deciding which spellings are one name.
+  and anchoring steps. That includes deciding which spellings are one name. That ditto marks lose no
+  row is tested with every placing of them in small files.
 - The arithmetic of the fit, including its gradient and margins, that it converges at all, and
   looking up each name's estimate in it. It's compared with worked cases, a slow optimizer and logs
   drawn from known levels, and at penalties down to 0.0001 with bisection and a gradient that's

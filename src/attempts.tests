@@ -1,7 +1,10 @@
 import csv
-import ./samples { Draw, Note, log_of }
+import ./samples { Draw, Note, log_of, mend_the_cell }
 
 const header = "climber,route,outcome\n"
+
+const mend_the_quote =
+  "a quote here isn't closed until a later row: " + "close it, or write out any ditto marks"
 
 fn problem_with(text: Str) -> Text {
   _ = parse(text) catch e { return e.message }
@@ -60,12 +63,12 @@ test "ditto marks don't swallow the rows between them" {
     Cy,Roof,failure,"
     Di,Roof,success,
     """
-  expect problem_with(text) == "line 3: a quote here isn't closed until a later row"
+  expect problem_with(text) == "line 3: {mend_the_cell}"
 }
 
 test "a quote in the header doesn't swallow the first row" {
   expect problem_with("climber,route,outcome,\"\nAnn,Roof,success,\"\nBo,Roof,failure,\n")
-    == "line 1: a quote here isn't closed until a later row"
+    == "line 1: {mend_the_cell}"
 }
 
 test "quotes that join every pair of lines don't make one wide header" {
@@ -75,7 +78,36 @@ test "quotes that join every pair of lines don't make one wide header" {
     ,Bo,Roof,failure,"
     ",Cy,Roof,success,
     """
-  expect problem_with(text) == "line 1: a quote here isn't closed until a later row"
+  expect problem_with(text) == "line 1: {mend_the_quote}"
+}
+
+// No cell here holds both a line break and a comma.
+test "ditto marks that end one line and start the next don't join two rows" {
+  merged_to_fit = """
+    climber,route,outcome,date,wall,setter
+    Bo,Roof,success,",","
+    ",",failure,6 Jan,Cave,"
+    """
+  expect problem_with(merged_to_fit) == "line 2: {mend_the_quote}"
+
+  widened_by_a_mistyped_row = """
+    date,climber,route,outcome,"
+    ",Ann,Roof,fail,
+    ,Bo,Roof,failure,"
+    ",Cy,Roof,success,
+    """
+  expect problem_with(widened_by_a_mistyped_row) == "line 1: {mend_the_quote}"
+}
+
+test "ditto marks get the blame for the cells or the columns that they swallow" {
+  expect problem_with("{header}\nAnn,\",success\nBo,Roof,\"") == "line 3: {mend_the_cell}"
+  expect problem_with("climber,route,\",outcome\nAnn,Roof,\",success") == "line 1: {mend_the_cell}"
+}
+
+test "a column's name may be wrapped, and so may the notes under it" {
+  text =
+    "climber,route,outcome,\"date\nset\",wall,setter,notes\nAnn,Roof,success,\"6\nJan\",A,Jo,wet"
+  expect parse(text) == [Attempt { climber: "Ann", route: "Roof", is_success: true }]
 }
 
 test "a log that's typed a row to a line is read in full, or refused" (
@@ -102,14 +134,14 @@ test "a log that's typed a row to a line is read in full, or refused" (
   expect attempts == log_of(rows.map(row => row.0))
 }
 
-test "a note may run over several lines, even if it has commas and outcomes" {
+test "a note may run over several lines, even if it has outcomes" {
   var names: List<Text> = ["climber", "route", "outcome"]
   var cells: List<Text> = ["Ann", "Roof", "success"]
   position = each(0..=3)
   names.insert(position, "notes")
   cells.insert(
     position,
-    each("wet\n\n", "crux:\nleft, right, heel, top", "failure,\nfailure\nsuccess"),
+    each("wet\n\n", "crux:\nleft; right; heel; top", "failure\nfailure\nsuccess"),
   )
   var writer = csv.Writer.for_programs(',')
   writer.write_row(names)
@@ -139,7 +171,7 @@ test "a log that can't be understood is refused, with the place and the reason" 
 test "what a spreadsheet writes reads back" (first: (u8, u8, Bool), rest: List<(u8, u8, Bool)>) {
   var writer = csv.Writer.for_programs(','), expected = List<Attempt>()
   for (climber, route, is_success) in [first] + rest {
-    attempt = Attempt { climber: "\"{climber}\"", route: "wall,\n{route}", is_success }
+    attempt = Attempt { climber: "\"{climber}\"", route: "wall, {route}", is_success }
     writer.write_row([
       attempt.climber,
       attempt.route,

@@ -1,5 +1,6 @@
 // These tests run the real main on a simulated machine.
 import server/scenarios { CommandResult, run_command, start_command, write_file }
+import ./samples { mend_the_cell }
 
 const log = "climber,route,outcome\nAnn,Roof,success\n"
 
@@ -577,9 +578,6 @@ test "columns whose names are blank are ignored" with scenarios {
     expect run_command("log.csv --scale scale.csv") == CommandResult { stdout }
   })
 }
-
-const mend_the_cell = "a cell holds both a line break and a comma: "
-  + "write out any ditto marks, close any open quote, or take one of the two out of the cell"
 
 test "a log whose ditto marks join two rows is refused" with scenarios {
   dittoed = each(

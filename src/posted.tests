@@ -1,5 +1,5 @@
 import random
-import ./samples { Note, sent }
+import ./samples { Note, mend_the_cell, sent }
 
 const header = "route,grade\n"
 
@@ -49,9 +49,10 @@ test "a file that's typed a row to a line is read in full, or refused" {
   expect posted.grades.keys() == ["R0", "R1", "R2"]
 }
 
-test "a note may run over several lines, even if it has commas" {
+test "a note may run over several lines, unless it has a comma" {
   text = "route,grade,notes\nRoof,V1,\"crux:\nleft, right, heel\""
-  expect read_posted(text).grades == Map.of_pairs([("Roof", 1)])
+  expect problem_with(text) == "line 2: {mend_the_cell}"
+  expect read_posted(text.replace(", ", "; ")).grades == Map.of_pairs([("Roof", 1)])
 }
 
 test "untried routes come in order of name, however the file is ordered" (seed: u64) {

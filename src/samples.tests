@@ -23,3 +23,6 @@ pub table Note | typed: Str    | is_stray: Bool {
   unclosed     | `"big move`   | true
   inches       | `short by 6"` | true
 }
+
+pub const mend_the_cell = "a cell holds both a line break and a comma: "
+  + "write out any ditto marks, close any open quote, or take one of the two out of the cell"

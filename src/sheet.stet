@@ -5,7 +5,13 @@ import unicode
 // What's wrong with a file, in words for the person who has to mend it.
 pub data Invalid { message: Text }
 
-const stray_quote = "a quote here isn't closed until a later row"
+const line_breaks = ascii_set("\n\r")
+
+const break_and_comma = "a cell holds both a line break and a comma: "
+  + "write out any ditto marks, close any open quote, or take one of the two out of the cell"
+
+const stray_quote =
+  "a quote here isn't closed until a later row: " + "close it, or write out any ditto marks"
 
 pub type Row { names: [Text], cells: [Text], line: Size }
 
@@ -23,6 +29,7 @@ pub fn each_row<T: Owned>(
     titles = if reader.next() { reader.row } else { List<Text>() }
     names = titles.map(title => unicode.trim(title).lower_ascii())
     header = Row { names, cells: titles, line: reader.line }
+    if header.has_break_and_comma() { fail header.invalid(break_and_comma) }
     if repeats_a_name(names) {
       fail csv.ParseError { line: header.line, kind: :duplicate_column }
     }
@@ -31,10 +38,11 @@ pub fn each_row<T: Owned>(
       fail Invalid { message: "the header has no column named {missing}" }
     }
 
-    // A stray quote in the header can add to its columns, so its size says nothing of a row's.
+    // A line break after the needed columns may be the header's real end, with a row joined on.
     last_needed =
       names.find_last_where(name => columns.has(name)) else panic("the columns were just found")
-    if header.count_joined_rows(parse, min_cells: last_needed + 1) > 0 {
+    may_be_widened = titles[last_needed..].any(title => has_line_break(title))
+    if header.ends_with_row(last_needed, parse) or header.is_joined_by_dittos(may_be_widened) {
       fail header.invalid(stray_quote)
     }
 
@@ -44,12 +52,10 @@ pub fn each_row<T: Owned>(
 
     loop {
       row = Row { names, cells: reader.row, line: reader.line }
+      if row.has_break_and_comma() { fail row.invalid(break_and_comma) }
+      if row.is_joined_by_dittos(may_be_widened) { fail row.invalid(stray_quote) }
       if row.cells.size != names.size {
         fail csv.ParseError { line: row.line, kind: :wrong_cell_count }
-      }
-
-      if row.count_joined_rows(parse, min_cells: row.cells.size) > 1 {
-        fail row.invalid(stray_quote)
       }
 
       handle(row, parse(row))
@@ -61,39 +67,38 @@ pub fn each_row<T: Owned>(
 }
 
 fn repeats_a_name(names: [Text]) -> Bool {
-  not_blank = names.filter(name => not unicode.trim(as_seen(name)).is_empty())
+  not_blank = names.filter(name => not looks_blank(name))
   Set.of(not_blank).size < not_blank.size
 }
 
-// Two stray quotes, such as ditto marks, make one cell of all the rows between them, and that's
-// valid CSV. It differs from a note of several lines in that its lines are rows in their own right.
-fn Row.count_joined_rows<T: Owned>(self, parse: fn(Row) -> T fails Invalid, min_cells: Int) -> Int {
-  if not @cells.any(cell => cell.has('\n')) { return 0 }
+fn looks_blank(text: Str) -> Bool { unicode.trim(as_seen(text)).is_empty() }
 
-  @cells_by_line().count(cells => {
-    if cells.size < min_cells { return false }
-    _ = parse(Row { names: @names, cells, line: @line }) catch _ { return false }
-    true
-  })
+fn has_line_break(cell: Str) -> Bool { cell.bytes.find_in(line_breaks) is not none }
+
+// Two stray quotes, such as ditto marks, make one cell of all the rows between them. That's valid
+// CSV, and can't always be told from a note.
+fn Row.has_break_and_comma(self) -> Bool {
+  @cells.any(cell => has_line_break(cell) and cell.has(','))
 }
 
-// Returns the cells on each of the row's lines, taking quotes that span lines as ordinary text.
-fn Row.cells_by_line(self) -> List<List<Text>> {
-  var lines: List<List<Text>> = [[]]
-  for cell in @cells {
-    if not cell.has('\n') {
-      lines[lines.size - 1].push(cell)
-      continue
-    }
+// A ditto mark that ends a line and one that starts the next have no comma between them. The row
+// that they make has too many cells, unless the header was widened in the same way, or more ditto
+// marks have merged some cells, as in ",".
+fn Row.is_joined_by_dittos(self, header_may_be_widened: Bool) -> Bool {
+  joint = @cells.find_where(cell => has_line_break(cell) and looks_blank(cell)) else return false
+  @cells[joint..].any(cell => not looks_blank(cell))
+    and (header_may_be_widened or @cells.any(cell => cell.trim().starts_with(",")))
+}
 
-    quoted = "\"{cell}\""
-    for i, line in quoted.lines() {
-      if i > 0 { lines.push([]) }
-      for piece in line.split(',') { lines[lines.size - 1].push(piece) }
-    }
+// True if the header goes on, after its needed columns, to a line that's a valid row by itself.
+fn Row.ends_with_row<T: Owned>(self, last_needed: Int, parse: fn(Row) -> T fails Invalid) -> Bool {
+  for i in last_needed..@cells.size - last_needed {
+    if not has_line_break(@cells[i]) { continue }
+    _ = parse(Row { names: @names, cells: @cells[i..], line: @line }) catch _ { continue }
+    return true
   }
 
-  lines
+  false
 }
 
 // Returns a cell without the spaces around it. The column has to be one that `each_row` was given.
