@@ -551,6 +551,36 @@ test "the fit runs for as many iterations as the option allows" with scenarios {
   })
 }
 
+test "names that differ only in apostrophes or spacing are one" with scenarios {
+  respelled_log = log_with([
+    ("Jo O'Neil,Kids' Cave", 1, 0),
+    ("Jo  O\u{2019}Neil,Kids\u{2019} Cave", 0, 1),
+    ("Jo O\u{2018}Neil,Kids\u{2019} Cave", 1, 0),
+    ("Jo O'Neil,Black Roof", 1, 0),
+    ("Jo O'Neil,Black  Roof", 0, 1),
+    ("Jo O'Neil,Black\tRoof", 0, 1),
+    ("Jo O'Neil,\"Black \nRoof\"", 0, 1),
+  ])
+  tags = "route,grade\nKids\u{2019} Cave,V2\nBlack   Roof,V4\n"
+  stdout = """
+    Fitted 7 attempts with penalty 0.05. The fit converged.
+
+    == Jo O'Neil's group: 1 climber, 2 routes, converged after 5 iterations ==
+    Anchored on 2 routes, shifted by -0.07.
+
+    Climber    Grade  Ability  Margin  Successes
+    Jo O'Neil  V3       -0.20    1.63     3 of 7
+
+    Route       Grade  Posted  Difficulty  Margin  Successes
+    Black Roof  V4     V4            0.83    2.21     1 of 4
+    Kids' Cave  V2     V2           -0.84    2.34     2 of 3
+
+    """
+  with_tool(() => {
+    expect run_posted(respelled_log, example_scale, tags) == stdout
+  })
+}
+
 test "columns whose names are blank are ignored" with scenarios {
   spaced_log = """
     climber, route, outcome, ,\u{20}
