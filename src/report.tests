@@ -81,6 +81,45 @@ test "a name that was pasted with an invisible mark isn't a second climber" {
   expect report_on(log).text == report_on([sent("Ann", "Roof"), fell("Ann", "Roof")]).text
 }
 
+// Spells each apostrophe and space in a file in one of the ways that staff do.
+fn respell(file: Str, edit rng: random.Rng) -> Text {
+  apostrophes = ["'", "\u{2018}", "\u{2019}"]
+  spaces = [" ", "  ", "\t", "\n", "\r", " \r\n", "\u{a0}\u{200b} "]
+  var text = ""
+  for c in file.chars {
+    match c {
+      '\'' => text.add(apostrophes[rng.below(apostrophes.size)])
+      ' ' => text.add(spaces[rng.below(spaces.size)])
+      else => text.push_char(c)
+    }
+  }
+
+  text
+}
+
+fn report_on_files(log: Str, scale_file: Str, tags: Str) -> Report {
+  grades = scale.parse(scale_file)
+  settings = rasch.Settings { penalty: 0.25, max_iterations: 200 }
+  of(attempts.parse(log), grades, settings, posted.parse(tags, grades), 2)
+}
+
+test "respelling climbers, routes and grades never changes the report" (
+  first: Draw,
+  rest: List<Draw>,
+  seed: u64,
+) {
+  var log = "climber,route,outcome\n", rng = random.new(seed)
+  for draw in [first] + rest {
+    outcome = if draw.is_success { "success" } else { "failure" }
+    log += "\"Jo O'{draw.climber.name}\",\"Kids' {draw.route.name}\",{outcome}\n"
+  }
+
+  grades = "grade,from\n\"kids' one\",-1\n\"kids' two\",0"
+  tags = "route,grade\n\"Kids' a\",\"kids' two\"\n\"Kids' old wall\",\"kids' one\""
+  expect report_on_files(respell(log, edit rng), respell(grades, edit rng), respell(tags, edit rng))
+    == report_on_files(log, grades, tags)
+}
+
 // Neither table's order is that of its names, forward or backward.
 test "a table runs from the highest estimate to the lowest, under a heading that counts its rows" {
   log = [

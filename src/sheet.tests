@@ -15,7 +15,13 @@ table Piece        | typed: Str | seen: Str {
   letter           | "e"        | "e"
   hebrew           | "\u{5e9}"  | "\u{5e9}"
   accent           | "\u{301}"  | "\u{301}"
+  apostrophe       | "'"        | "'"
+  opening_quote    | "\u{2018}" | "'"
+  closing_quote    | "\u{2019}" | "'"
   space            | " "        | " "
+  tab              | "\t"       | " "
+  line_feed        | "\n"       | " "
+  carriage_return  | "\r"       | " "
   no_break_space   | "\u{a0}"   | " "
   narrow_space     | "\u{202f}" | " "
   wide_space       | "\u{3000}" | " "
@@ -31,8 +37,20 @@ table Piece        | typed: Str | seen: Str {
 
 test "a name is what a person sees of it, and is blank if that's nothing" (pieces: List<Piece>) {
   name = read_name(pieces.map(piece => piece.typed).join(""))
-  seen = pieces.map(piece => piece.seen).join("")
-  if seen.is_blank() { expect name is none } else { expect name == unicode.nfc(seen.trim()) }
+  seen = pieces.map(piece => piece.seen).join("").words().list().join(" ")
+  if seen.is_blank() { expect name is none } else { expect name == unicode.nfc(seen) }
+}
+
+// U+0600 makes one grapheme with a space that follows it, but not with a tab.
+test "an invisible character doesn't break a run of spaces" {
+  (before, space) = (each("A", "\u{600}"), each(" ", "\t", "\r\n"))
+  invisible = each("\u{200b}", "\u{200d}", "\u{fe0f}")
+  expect read_name("{before}{space}{invisible}{space}B") == "{before} B"
+}
+
+test "other lookalikes stay apart" {
+  lookalike = each("`", "\u{b4}", "\u{2bc}", "\u{2032}", "\u{201d}", "\u{b}", "\u{c}", "\u{2028}")
+  expect read_name("A{lookalike}B") == "A{lookalike}B"
 }
 
 test "no space or invisible character makes a name, or changes one by coming before it" {
