@@ -7,6 +7,8 @@
   files are refused too, as "Other rules" says.
 - Should a note that's only a line break be refused? It's accepted. But two rows that are both too
   short, and are joined by ditto marks into exactly one row's worth of cells, look just the same.
+- Should a name with a comma, such as `Up, up`, be read if it's wrapped in its cell? Rule 12 suggests
+  so, but it's refused, like any cell that has both a line break and a comma.
 
 ## What must always hold
 1. Shuffling the log or the posted grades never changes the report.
@@ -26,7 +28,8 @@
    about the penalty exactly when it's flagged there.
 10. `--hardest` only adds lines. The rest of the report, and the exit code, are as without it.
 11. Each group gets its own list of hardest routes, anchored or not.
-12. Adding unnamed empty columns to a file never changes the report.
+12. Adding unnamed empty columns to a file never changes the report. Nor does respelling a name with
+    ‘ or ’ for ', or with any run of spaces, tabs and line breaks for a space.
 
 ## Other rules
 - Spaces around a cell are dropped, and the two Unicode spellings of an accented letter are one.
@@ -52,4 +55,4 @@
 - A posted route and its grade are read as names, so "v3" isn't the scale's "V3". A route that's
   listed twice is refused even if its grades agree, and so is a blank grade.
 - A margin that's exactly halfway between two hundredths is rounded up.
-- A control character in a name is printed as U+FFFD.
+- In a name, a control character other than a tab or a line break is printed as U+FFFD.

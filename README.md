@@ -56,6 +56,11 @@ even if the break is at its start or end. That's because CSV makes one cell of e
 two ditto marks (`"`), so rows would vanish. It refuses some honest notes too. Take the commas or
 the line breaks out of those.
 
+In the name of a climber, a route or a grade, `‘` and `’` are read as `'`, and any run of spaces,
+tabs and line breaks as one space, once invisible characters are dropped. Names are printed that
+way. Other lookalikes stay apart, so `Kids´ Cave` isn't `Kids' Cave`, and `Warm–up`, with a dash,
+isn't `Warm-up`.
+
 To set up a scale, note that 0 logits is the average of a group's climbers and routes, unless the
 group is anchored. A climber succeeds half the time on a route at their own level, and 73% of the
 time on one a logit easier.

@@ -235,7 +235,7 @@ test "posted routes that nobody tried are listed last, one to a line, and affect
   rows = "roof,middling\nRoof,hard\n\"B\n\u{1b}[2J\",easy\nAnn,easy"
   expect report_on(log, posted_rows: rows).text
     == report_on(log, posted_rows: "Roof,hard").text
-      + "\nPosted but not in the log:\n  Ann\n  B\u{fffd}\u{fffd}[2J\n  roof\n"
+      + "\nPosted but not in the log:\n  Ann\n  B \u{fffd}[2J\n  roof\n"
 }
 
 test "each group is shifted by itself, and graded from the sum" {
@@ -429,7 +429,13 @@ test "routes share a place if their printed difficulties are the same" {
 }
 
 test "odd characters are printed among the hardest routes as they are in the tables" {
-  (odd, shown) = each(("\n", "\u{fffd}"), ("\u{1b}", "\u{fffd}"), ("\u{200e}", ""), ("\u{61c}", ""))
+  (odd, shown) = each(
+    ("\n", " "),
+    ("\u{b}", "\u{fffd}"),
+    ("\u{1b}", "\u{fffd}"),
+    ("\u{200e}", ""),
+    ("\u{61c}", ""),
+  )
   log = attempts.parse("climber,route,outcome\n\"A{odd}a\",\"R{odd}r\",failure\nBo,Slab,failure")
   grades = scale.parse("grade,from\n\"G{odd}g\",0")
   text = of(log, grades, rasch.Settings { penalty: 0.25, max_iterations: 200 }, none, 1).text

@@ -7,6 +7,8 @@ pub data Invalid { message: Text }
 
 const line_breaks = ascii_set("\n\r")
 
+const spacing = ascii_set(" \t\n\r")
+
 const break_and_comma = "a cell holds both a line break and a comma: "
   + "write out any ditto marks, close any open quote, or take one of the two out of the cell"
 
@@ -109,15 +111,24 @@ pub fn Row.cell(self, column: Str) -> Str {
 }
 
 // Returns a cell that can't be blank. It's normalized, since keyboards differ in how they spell an
-// accented letter, pasted text brings invisible marks, and neither may turn one climber into two.
+// accented letter or an apostrophe, pasted text brings invisible marks and odd spacing, and none of
+// that may turn one climber into two.
 pub fn Row.name(self, column: Str) -> Text {
-  name = unicode.nfc(unicode.trim(as_seen(@cell(column))))
+  name = single_spaced(unicode.nfc(unicode.trim(as_seen(@cell(column)))))
   if name.is_empty() { fail @invalid("the {column} is blank") }
   name
 }
 
-// Drops invisible characters, and makes every kind of space a plain one. It goes by graphemes, to
-// keep a mark that changes how the character before it is drawn, as in Persian or an emoji.
+fn single_spaced(take name: Text) -> Text {
+  // Most names need no change, and splitting them all would nearly double the time to read a log.
+  if not (name.contains("  ") or name.has('\t') or has_line_break(name)) { return name }
+
+  name.split_in(spacing).filter(word => not word.is_empty()).join(" ")
+}
+
+// Drops invisible characters, and makes curly apostrophes and every kind of space plain ones. It
+// goes by graphemes, to keep a mark that changes how the character before it is drawn, as in
+// Persian or an emoji.
 fn as_seen(text: Str) -> Text {
   if text.is_ascii() { return text }
 
@@ -127,8 +138,9 @@ fn as_seen(text: Str) -> Text {
     for c in grapheme.chars {
       if unicode.category(c) == :space_separator {
         seen.push(' ')
+        follows_visible = false
       } else if follows_visible or not unicode.is_default_ignorable(c) {
-        seen.push_char(c)
+        seen.push_char(if c is '\u{2018}' | '\u{2019}' { '\'' } else { c })
         follows_visible = true
       }
     }
