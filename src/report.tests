@@ -1,5 +1,5 @@
 import random
-import ./samples { Draw, Name, fell, log_of, sent }
+import ./samples { Draw, Name, fell, group_around, log_of, sent }
 import ./scale { Logits }
 
 fn report_on(
@@ -154,7 +154,7 @@ test "a table runs from the highest estimate to the lowest, under a heading that
 
 // The report as a reader takes it in. No generated name has a space, so a row's cells are its
 // words.
-data PrintedGroup { heading: Text, climbers: List<Text>, routes: List<Text> }
+data PrintedGroup { heading: Text, warning: Text?, climbers: List<Text>, routes: List<Text> }
 
 fn read_groups(text: Str) -> List<PrintedGroup> {
   paragraphs = text.split_text("\n\n").map(paragraph => paragraph.lines().map(single_spaced))
@@ -164,6 +164,7 @@ fn read_groups(text: Str) -> List<PrintedGroup> {
 
     groups.push(PrintedGroup {
       heading: lines[0],
+      warning: if lines.size > 1 and lines[1].starts_with("WEAKLY") { lines[1] } else { none },
       climbers: paragraphs[i + 1],
       routes: paragraphs[i + 2],
     })
@@ -195,6 +196,23 @@ fn expected_row(rating: Rating, side: Side, log: [Attempt]) -> Text {
   "{cells} {how_often} {outcome}: grade set mostly by the penalty"
 }
 
+// The slow model of the warning. It takes the flags from the log, and follows the links by hand.
+fn expected_warning(ranking: Ranking, log: [Attempt]) -> Text? {
+  remaining = log.filter(attempt => {
+    opposites = log.filter(other => other.is_success != attempt.is_success)
+    ranking.climbers.any(rating => rating.name == attempt.climber)
+      and opposites.any(other => other.climber == attempt.climber)
+      and opposites.any(other => other.route == attempt.route)
+  })
+
+  firsts = remaining.filter_map(
+    attempt => group_around(attempt, remaining).map(each => each.climber).min()
+  )
+  names = Set.of(firsts).keys().sorted().map(name => "{name}'s")
+  if names.size < 2 { return none }
+  "WEAKLY linked, so don't compare grades between these parts: {names.join(", ")}."
+}
+
 fn expected_group(ranking: Ranking, log: [Attempt]) -> PrintedGroup {
   parts = [
     ranking.climbers.size.with_noun("climber", "climbers"),
@@ -204,6 +222,7 @@ fn expected_group(ranking: Ranking, log: [Attempt]) -> PrintedGroup {
   ]
   PrintedGroup {
     heading: "== {ranking.first_climber}'s group: {parts.join(", ")} ==",
+    warning: expected_warning(ranking, log),
     climbers: ["Climber Grade Ability Successes"]
       + ranking.climbers.map(rating => expected_row(rating, :climber, log)),
     routes: ["Route Grade Difficulty Successes"]
@@ -324,7 +343,9 @@ test "posted grades move a group by one amount, and keep its order, counts and f
         + "shifted by {if shift < 0 { "-" } else { "+" }}{shift.abs()}."
     }
 
-    expect text.contains("{plain[g].heading}\n{line}\n\n")
+    expect anchored[g].warning == plain[g].warning
+    warning = if plain[g].warning is some(weak) { "{weak}\n" } else { "" }
+    expect text.contains("{plain[g].heading}\n{warning}{line}\n\n")
 
     var climbers: List<Text> = ["Climber Grade Ability Margin Successes"]
     for i, climber in ranking.climbers {
@@ -339,6 +360,54 @@ test "posted grades move a group by one amount, and keep its order, counts and f
 
     expect anchored[g].climbers == climbers and anchored[g].routes == routes
   }
+}
+
+// Few drawn logs are weakly linked. So these climbers each have a mixed record on a route of their
+// own, and a few more attempts may link them, weakly or not.
+test "a group is warned of exactly when its unflagged attempts fall into parts" (
+  regulars: List<Name>,
+  links: List<Draw>,
+  tags: Tags?,
+) {
+  var log = log_of(links.first_items(each(0, 2, 5)))
+  (is_success, is_route_shared) = (each(true, false), each(true, false))
+  for regular in regulars {
+    name = regular.name
+    (climber, route) = if is_route_shared { (name, "Shared") } else { ("Shared", name) }
+    log += [sent(name, name), fell(name, name), Attempt { climber, route, is_success }]
+  }
+
+  max_iterations = each(1, 200)
+  rankings = ratings.rank_groups(log, rasch.Settings { penalty: 0.25, max_iterations })
+  text = report_on(log, max_iterations, tags.map(given => rows_of(given).join(""))).text
+  expect read_groups(text).map(group => group.warning)
+    == rankings.map(ranking => expected_warning(ranking, log))
+}
+
+// Bo's only fall is set aside, which would flag him if the flags were worked out again.
+test "attempts are set aside once, and a climber with none left is in no part" {
+  log = [
+    sent("Ann", "Roof"),
+    fell("Ann", "Roof"),
+    sent("Kim", "Ladder"),
+    fell("Kim", "Ladder"),
+    sent("Bo", "Roof"),
+    sent("Bo", "Ladder"),
+    fell("Bo", "Project"),
+    fell("Cy", "Project"),
+    sent("Cy", "Warm-up"),
+  ]
+  expect read_groups(report_on(log).text).map(group => group.warning) == [none]
+}
+
+// With their 's, the names would sort the other way.
+test "parts are in order of name, and their names can't control the terminal" {
+  log = ["Jo \u{1b}[2J", "Jo"].flat_map(name => [
+    sent(name, name),
+    fell(name, name),
+    sent(name, "Warm-up"),
+  ])
+  expect report_on(log).text.contains("these parts: Jo's, Jo \u{fffd}[2J's.\n")
 }
 
 test "neither strangers, their posted grades nor a shuffle changes a group's section" (

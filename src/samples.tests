@@ -14,6 +14,16 @@ pub fn log_of(draws: [Draw]) -> List<Attempt> {
   })
 }
 
+// The slow model of a group, which grows from one attempt until it reaches no more.
+pub fn group_around(start: Attempt, log: [Attempt]) -> List<Attempt> {
+  var group: List<Attempt> = [start]
+  loop {
+    grown = log.filter(a => group.any(b => a.climber == b.climber or a.route == b.route))
+    if grown == group { return group }
+    group = grown
+  }
+}
+
 // What someone might type in a column that's ignored. A stray quote isn't paired within its cell.
 pub table Note | typed: Str    | is_stray: Bool {
   empty        | ""            | false
