@@ -30,6 +30,8 @@
 11. Each group gets its own list of hardest routes, anchored or not.
 12. Adding unnamed empty columns to a file never changes the report. Nor does respelling a name with
     ‘ or ’ for ', or with any run of spaces, tabs and line breaks for a space.
+13. A group is called WEAKLY linked exactly when its attempts between unflagged climbers and
+    unflagged routes fall into several parts. The warning changes nothing else.
 
 ## Other rules
 - Spaces around a cell are dropped, and the two Unicode spellings of an accented letter are one.
@@ -52,6 +54,7 @@
 - Estimates are rounded to two places before they're graded and ranked. Ties go by name.
 - Names sort by code point, so capitals come first. A group is called after the climber whose name
   sorts first, and groups are printed in that order.
+- A climber whose attempts are all set aside is in no part, even if they aren't flagged.
 - A posted route and its grade are read as names, so "v3" isn't the scale's "V3". A route that's
   listed twice is refused even if its grades agree, and so is a blank grade.
 - A margin that's exactly halfway between two hundredths is rounded up.

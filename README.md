@@ -65,6 +65,21 @@ To set up a scale, note that 0 logits is the average of a group's climbers and r
 group is anchored. A climber succeeds half the time on a route at their own level, and 73% of the
 time on one a logit easier.
 
+## Weakly linked groups
+A warm-up that everyone tops makes one group of adults and children, but says next to nothing about
+how they compare. So within each group, every attempt by a flagged climber or on a flagged route is
+set aside, once, going by the report's flags. If the remaining attempts fall into two or more
+unlinked parts, this is printed straight under the group's heading:
+
+    WEAKLY linked, so don't compare grades between these parts: Ann's, Kim's.
+
+Parts are named and ordered as groups are, by their first climbers' names. The warning is printed
+with or without `--posted`, converged or not, and changes no group, grade, remark, list of hardest
+routes or exit code.
+
+**Other thin links get no warning.** One attempt by an unflagged climber on an unflagged route links
+two parts, and one fall on the warm-up is enough to remove its flag.
+
 ## Anchoring to posted grades
     out/routegrade example/log.csv --scale example/scale.csv --posted example/posted.csv
 

@@ -14,6 +14,7 @@ pub data Ranking {
   first_climber: Text,  // In order of name. The group is called after them.
   climbers: List<Rating>,
   routes: List<Rating>,
+  parts: List<Text>,  // Each part's first climber. With several, the group is only weakly linked.
   is_converged: Bool,
   iterations: Size,
 }
@@ -189,10 +190,14 @@ fn rank(group: [Attempt], settings: rasch.Settings) -> Ranking {
   }
 
   fit = rasch.fit(group, settings)
+  climbers = rate(group, :climber, fit)
+  routes = rate(group, :route, fit)
+  parts = name_parts(group, climbers, routes)
   Ranking {
     first_climber: group[0].climber,
-    climbers: rate(group, :climber, fit),
-    routes: rate(group, :route, fit),
+    climbers,
+    routes,
+    parts,
     is_converged: fit.is_converged,
     iterations: fit.iterations,
   }
@@ -227,4 +232,23 @@ fn rate(group: [Attempt], side: Side, fit: rasch.Fit) -> List<Rating> {
 
   ratings.sort_by(rating => (-rating.logits, rating.name[..]))
   ratings
+}
+
+// Returns the first climber of each part that's left without the flagged climbers and routes.
+fn name_parts(group: [Attempt], climbers: [Rating], routes: [Rating]) -> List<Text> {
+  (flagged_climbers, flagged_routes) = (flagged_names(climbers), flagged_names(routes))
+  remaining = group.filter(attempt => {
+    not flagged_climbers.has(attempt.climber) and not flagged_routes.has(attempt.route)
+  })
+
+  groups.split(remaining).map(part => part[0].climber)
+}
+
+fn flagged_names(ratings: [Rating]) -> Set<Text> {
+  var names = Set<Text>()
+  for rating in ratings {
+    if rating.tally.flag() is not none { _ = names.add(rating.name) }
+  }
+
+  names
 }

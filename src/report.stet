@@ -115,9 +115,9 @@ fn untried_list(routes: [Text]) -> Text {
   "\nPosted but not in the log:\n{lines.join("")}"
 }
 
-fn group_name(ranking: Ranking) -> Text {
-  "{printf.replace_control_chars(ranking.first_climber)}'s group"
-}
+fn group_name(ranking: Ranking) -> Text { "{possessive(ranking.first_climber)} group" }
+
+fn possessive(climber: Str) -> Text { "{printf.replace_control_chars(climber)}'s" }
 
 fn anchor(ranking: Ranking, scale: Scale, posted: Posted?) -> Anchoring? {
   if posted is some(tags) { anchoring.of(ranking.routes, tags, scale) } else { none }
@@ -134,9 +134,17 @@ fn section(ranking: Ranking, scale: Scale, posted: Posted?) -> Text {
   shift = shift_of(anchored)
 
   "== {group_name(ranking)}: {climbers}, {routes}, {verdict} after {iterations} ==\n"
+    + weak_link_warning(ranking.parts)
     + (if posted is none { "" } else { "{anchoring_line(anchored)}\n" })
     + "\n{ratings_table(ranking, :climber, shift, scale, posted)}"
     + "\n{ratings_table(ranking, :route, shift, scale, posted)}"
+}
+
+fn weak_link_warning(parts: [Text]) -> Text {
+  if parts.size < 2 { return "" }
+
+  names = parts.map(climber => possessive(climber))
+  "WEAKLY linked, so don't compare grades between these parts: {names.join(", ")}.\n"
 }
 
 fn anchoring_line(anchored: Anchoring?) -> Text {

@@ -57,3 +57,10 @@ for gym in north south; do
   [ "$(grep -c "^  [0-9]*\. $gym-route-[0-9]* 2 (V4)\$" list)" = 20 ]
 done
 sed '/^Hardest routes/,/^$/d' listed | cmp - anchored
+
+# A warm-up that everyone tops makes one group of the gyms, but they still can't be compared.
+[ "$(grep -c '^WEAKLY' report)" = 0 ]
+{ cat log.csv; cut -d, -f1 rows | sort -u | sed 's/$/,warm-up,success/'; } |
+  "$PROGRAM" - --scale scale.csv > warmed
+grep -qF 'group: 10,000 climbers, 201 routes, converged' warmed
+grep -qF "these parts: north-climber-0 -2's, south-climber-0 -2's." warmed
