@@ -202,6 +202,8 @@ Proved of the rankings:
 - Two of them share a group exactly when a chain of attempts links them.
 - Each has the right counts of successes and failures, and is flagged exactly when all of their
   attempts ended the same way.
+- A group is found to be weakly linked exactly when its attempts between unflagged climbers and
+  unflagged routes fall into several parts.
 - A group's ranking depends on its own attempts alone. Its estimates and margins come from its own
   fit, rounded to two places, and so does whether it converged.
 - Each list runs from the highest estimate to the lowest, with ties in order of name. A group is
@@ -255,6 +257,8 @@ Only tested:
   gyms like the one under "The fit".
 - Turning the rankings into the report: that it prints each group, heading, row, grade and flag in
   the right place, and that its verdict is "converged" only if every group's is.
+- Naming and ordering a weakly linked group's parts, printing the warning, and that it changes
+  nothing else. It's compared with a slow model on generated logs.
 - Printing what anchoring found: that every row of a group moves by its shift and keeps its order,
   counts and flag, that a group that didn't converge gets no remarks, and that untried routes are
   in order of name. The tables are compared with a slow model on generated logs.

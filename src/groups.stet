@@ -21,6 +21,13 @@ pub spec fn is_inside_or_outside(group: [Attempt], subset: [Attempt]) -> Bool {
   }
 }
 
+// True if some of the log's attempts, but not all, have no link to the rest.
+pub spec fn falls_apart(log: [Attempt]) -> Bool {
+  any subset: List<Attempt> {
+    stands_apart(subset, log) and not is_inside_or_outside(log, subset)
+  }
+}
+
 // True if the first of `early`'s attempts comes before the first of `late`'s.
 pub spec fn starts_before(early: [Attempt], late: [Attempt], log: [Attempt]) -> Bool {
   early.size > 0 and late.size > 0 and any j in 0..log.size {

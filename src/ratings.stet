@@ -80,6 +80,14 @@ spec fn has_estimates_of(ratings: [Rating], side: Side, fit: rasch.Fit) -> Bool 
   }
 }
 
+spec fn is_flagged(ratings: [Rating], name: Str) -> Bool {
+  any rating in ratings { rating.name == name and rating.tally.flag() is not none }
+}
+
+spec fn is_set_aside(attempt: Attempt, climbers: [Rating], routes: [Rating]) -> Bool {
+  is_flagged(climbers, attempt.climber) or is_flagged(routes, attempt.route)
+}
+
 // Returns the groups in order of their first climbers' names, which says nothing of their strength.
 pub fn rank_groups(attempts: [Attempt], settings: rasch.Settings) -> List<Ranking> {
   // Every climber and route is listed, and the two in each attempt are in the same group.
@@ -189,6 +197,11 @@ fn rank(group: [Attempt], settings: rasch.Settings) -> Ranking {
       and result.iterations == fitted.iterations
   }
 
+  // There are several parts exactly when only flagged climbers and routes hold the group together.
+  claim (result.parts.size > 1) == groups.falls_apart(
+    group.filter(attempt => not is_set_aside(attempt, result.climbers, result.routes))
+  )
+
   fit = rasch.fit(group, settings)
   climbers = rate(group, :climber, fit)
   routes = rate(group, :route, fit)
@@ -236,15 +249,31 @@ fn rate(group: [Attempt], side: Side, fit: rasch.Fit) -> List<Rating> {
 
 // Returns the first climber of each part that's left without the flagged climbers and routes.
 fn name_parts(group: [Attempt], climbers: [Rating], routes: [Rating]) -> List<Text> {
+  claim (result.size > 1)
+    == groups.falls_apart(group.filter(attempt => not is_set_aside(attempt, climbers, routes)))
+
   (flagged_climbers, flagged_routes) = (flagged_names(climbers), flagged_names(routes))
   remaining = group.filter(attempt => {
     not flagged_climbers.has(attempt.climber) and not flagged_routes.has(attempt.route)
   })
 
-  groups.split(remaining).map(part => part[0].climber)
+  parts = groups.split(remaining)
+  proof {
+    filter_same(
+      group,
+      attempt => not flagged_climbers.has(attempt.climber)
+        and not flagged_routes.has(attempt.route),
+      attempt => not is_set_aside(attempt, climbers, routes),
+    )
+    several_parts_if_it_falls_apart(parts, remaining)
+  }
+
+  parts.map(part => part[0].climber)
 }
 
 fn flagged_names(ratings: [Rating]) -> Set<Text> {
+  claim every name: Text { result.has(name) == is_flagged(ratings, name) }
+
   var names = Set<Text>()
   for rating in ratings {
     if rating.tally.flag() is not none { _ = names.add(rating.name) }
