@@ -30,6 +30,8 @@ pub fn of(routes: [Rating], last_place: Place) -> List<Entry> {
   var entries = List<Entry>()
   for i, route in routes {
     invariant entries.size == i
+
+    // The places so far are right, so a route that ties can take the last one.
     invariant every j, entry in entries {
       entry.route == routes[j]
         and entry.place == place_of(routes[j], routes)

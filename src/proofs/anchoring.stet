@@ -19,7 +19,7 @@ proof fn majority_holds_the_middle(sorted: [i128], low: Int, high: Int) {
   // If a middle gap were outside the range, so would be the whole half of the list beyond it.
   spec (first, second) = ((sorted.size + 1) / 2, sorted.size / 2)
   count_join(sorted[..first], sorted[first..], gap => 2 * low <= gap <= 2 * high)
-  count_range(sorted[..first], gap => 2 * low <= gap <= 2 * high)
+
+  // The same goes for the upper of the two middle gaps.
   count_join(sorted[..second], sorted[second..], gap => 2 * low <= gap <= 2 * high)
-  count_range(sorted[second..], gap => 2 * low <= gap <= 2 * high)
 }

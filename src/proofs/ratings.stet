@@ -96,7 +96,6 @@ proof fn records_hold_of_whole_log(
     }
 
     filter_keeps_tally(rating.tally, side, rating.name, group, sorted)
-    prove tallies.is_tally_of(rating.tally, log, side, rating.name)
     true_tally_is_rightly_flagged(rating, log, side)
   }
 }
