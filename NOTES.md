@@ -36,9 +36,10 @@
 ## Other rules
 - Spaces around a cell are dropped, and the two Unicode spellings of an accented letter are one.
   In a name, any kind of space is a plain one, and invisible characters are dropped, unless they
-  attach to the character before them, as the joiners in Persian and emoji do. Otherwise names have
-  to match exactly, so "Ann" and "ann" are two climbers.
-- Case doesn't matter in a column's name or an outcome.
+  attach to the character before them, as the joiners in Persian and emoji do. Apart from that
+  and rule 12, names have to match exactly, so "Ann" and "ann" are two climbers.
+- Case doesn't matter in a column's name or an outcome. A column's name is blank if it has only
+  spaces and invisible characters.
 - A climber and a route with the same name are unrelated.
 - A file with no rows, a header that names any column twice, a blank climber, route or grade, and a
   scale with a repeated grade or a `from` that doesn't rise are refused.

@@ -56,6 +56,10 @@ even if the break is at its start or end. That's because CSV makes one cell of e
 two ditto marks (`"`), so rows would vanish. It refuses some honest notes too. Take the commas or
 the line breaks out of those.
 
+A ditto mark that ends one line and another that starts the next have no comma between them, but
+that's refused too. The exception is two rows that both lack cells, and together have just enough
+for one. They can't be told from one row whose note is a line break.
+
 In the name of a climber, a route or a grade, `‘` and `’` are read as `'`, and any run of spaces,
 tabs and line breaks as one space, once invisible characters are dropped. Names are printed that
 way. Other lookalikes stay apart, so `Kids´ Cave` isn't `Kids' Cave`, and `Warm–up`, with a dash,

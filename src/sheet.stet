@@ -13,7 +13,7 @@ const break_and_comma = "a cell holds both a line break and a comma: "
   + "write out any ditto marks, close any open quote, or take one of the two out of the cell"
 
 const stray_quote =
-  "a quote here isn't closed until a later row: " + "close it, or write out any ditto marks"
+  "a quote here isn't closed until a later row: close it, or write out any ditto marks"
 
 pub type Row { names: [Text], cells: [Text], line: Size }
 
