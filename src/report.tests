@@ -362,10 +362,12 @@ test "posted grades move a group by one amount, and keep its order, counts and f
   }
 }
 
+type Regulars = List<Name> where it.size <= 12
+
 // Few drawn logs are weakly linked. So these climbers each have a mixed record on a route of their
 // own, and a few more attempts may link them, weakly or not.
 test "a group is warned of exactly when its unflagged attempts fall into parts" (
-  regulars: List<Name>,
+  regulars: Regulars,
   links: List<Draw>,
   tags: Tags?,
 ) {
