@@ -1,10 +1,7 @@
 import csv
-import ./samples { Draw, Note, log_of, mend_the_cell }
+import ./samples { Draw, Note, log_of, mend_the_cell, mend_the_quote }
 
 const header = "climber,route,outcome\n"
-
-const mend_the_quote =
-  "a quote here isn't closed until a later row: " + "close it, or write out any ditto marks"
 
 fn problem_with(text: Str) -> Text {
   _ = parse(text) catch e { return e.message }

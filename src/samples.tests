@@ -36,3 +36,6 @@ pub table Note | typed: Str    | is_stray: Bool {
 
 pub const mend_the_cell = "a cell holds both a line break and a comma: "
   + "write out any ditto marks, close any open quote, or take one of the two out of the cell"
+
+pub const mend_the_quote =
+  "a quote here isn't closed until a later row: close it, or write out any ditto marks"
