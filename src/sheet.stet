@@ -1,13 +1,12 @@
 // Reads the CSV files that staff keep by hand or export from a spreadsheet.
 import csv
 import unicode
+import ./spelling { looks_blank }
 
 // What's wrong with a file, in words for the person who has to mend it.
 pub data Invalid { message: Text }
 
 const line_breaks = ascii_set("\n\r")
-
-const spacing = ascii_set(" \t\n\r")
 
 const break_and_comma = "a cell holds both a line break and a comma: "
   + "write out any ditto marks, close any open quote, or take one of the two out of the cell"
@@ -73,8 +72,6 @@ fn repeats_a_name(names: [Text]) -> Bool {
   Set.of(not_blank).size < not_blank.size
 }
 
-fn looks_blank(text: Str) -> Bool { unicode.trim(as_seen(text)).is_empty() }
-
 fn has_line_break(cell: Str) -> Bool { cell.bytes.find_in(line_breaks) is not none }
 
 // Two stray quotes, such as ditto marks, make one cell of all the rows between them. That's valid
@@ -110,43 +107,11 @@ pub fn Row.cell(self, column: Str) -> Str {
   unicode.trim(@cells[position])
 }
 
-// Returns a cell that can't be blank. It's normalized, since keyboards differ in how they spell an
-// accented letter or an apostrophe, pasted text brings invisible marks and odd spacing, and none of
-// that may turn one climber into two.
+// Returns the name of a climber, a route or a grade, which can't be blank.
 pub fn Row.name(self, column: Str) -> Text {
-  name = single_spaced(unicode.nfc(unicode.trim(as_seen(@cell(column)))))
+  name = spelling.normalize(@cell(column))
   if name.is_empty() { fail @invalid("the {column} is blank") }
   name
-}
-
-fn single_spaced(take name: Text) -> Text {
-  // Most names need no change, and splitting them all would nearly double the time to read a log.
-  if not (name.contains("  ") or name.has('\t') or has_line_break(name)) { return name }
-
-  name.split_in(spacing).filter(word => not word.is_empty()).join(" ")
-}
-
-// Drops invisible characters, and makes curly apostrophes and every kind of space plain ones. It
-// goes by graphemes, to keep a mark that changes how the character before it is drawn, as in
-// Persian or an emoji.
-fn as_seen(text: Str) -> Text {
-  if text.is_ascii() { return text }
-
-  var seen = ""
-  for grapheme in unicode.graphemes(text) {
-    var follows_visible = false
-    for c in grapheme.chars {
-      if unicode.category(c) == :space_separator {
-        seen.push(' ')
-        follows_visible = false
-      } else if follows_visible or not unicode.is_default_ignorable(c) {
-        seen.push_char(if c is '\u{2018}' | '\u{2019}' { '\'' } else { c })
-        follows_visible = true
-      }
-    }
-  }
-
-  seen
 }
 
 pub fn Row.invalid(self, problem: Str) -> Invalid { Invalid { message: "line {@line}: {problem}" } }
