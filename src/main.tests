@@ -1,6 +1,6 @@
 // These tests run the real main on a simulated machine.
 import server/scenarios { CommandResult, run_command, start_command, write_file }
-import ./samples { mend_the_cell, mend_the_quote }
+import ./sheet { mend_the_cell, mend_the_quote }
 
 const log = "climber,route,outcome\nAnn,Roof,success\n"
 

@@ -1,15 +1,11 @@
 import random
-import ./samples { Note, mend_the_cell, sent }
+import ./samples { sent }
+import ./sheet { problem_with }
 
 const header = "route,grade\n"
 
-fn read_posted(text: Str) -> Posted {
+pub fn read_posted(text: Str) -> Posted {
   parse(text, scale.parse("grade,from\nV0,-1\nV1,0\n\u{c9},1"))
-}
-
-fn problem_with(text: Str) -> Text {
-  _ = read_posted(text) catch e { return e.message }
-  "no problem"
 }
 
 test "reads a spreadsheet's export, and its names as they're seen" {
@@ -19,40 +15,23 @@ test "reads a spreadsheet's export, and its names as they're seen" {
 
 test "a grade that isn't on the scale is refused" {
   grade = each("V2", "v1", "V", "below V0", "-")
-  expect problem_with("{header}Roof,V0\nSlab,{grade}")
+  expect problem_with(read_posted, "{header}Roof,V0\nSlab,{grade}")
     == "line 3: the grade {grade} isn't on the scale"
 }
 
 test "a route that's listed twice is refused, even with the same grade" {
   (route, grade) = (each("Roof", " Roof ", "Roof\u{200b}"), each("V0", "V1"))
-  expect problem_with("{header}Roof,V0\nSlab,V1\n{route},{grade}")
+  expect problem_with(read_posted, "{header}Roof,V0\nSlab,V1\n{route},{grade}")
     == "line 4: the route Roof is listed twice"
 }
 
 test "what's refused in the other files is refused here" {
-  expect problem_with(header) == "there are no rows below the header"
-  expect problem_with("route\nRoof") == "the header has no column named grade"
-  expect problem_with("route,grade,x,X\nRoof,V0,,") == "line 1: two columns have the same name"
-  expect problem_with("{header},V0") == "line 2: the route is blank"
-  expect problem_with("{header}Roof, ") == "line 2: the grade is blank"
-}
-
-test "a file that's typed a row to a line is read in full, or refused" {
-  notes = [each(Note.all), each(Note.all), each(Note.all)]
-  var text = "route,grade,notes\n"
-  for i, note in notes { text.add("R{i},V1,{note.typed}\n") }
-  posted = read_posted(text) catch _ {
-    expect notes.any(note => note.is_stray)
-    return
-  }
-
-  expect posted.grades.keys() == ["R0", "R1", "R2"]
-}
-
-test "a note may run over several lines, unless it has a comma" {
-  text = "route,grade,notes\nRoof,V1,\"crux:\nleft, right, heel\""
-  expect problem_with(text) == "line 2: {mend_the_cell}"
-  expect read_posted(text.replace(", ", "; ")).grades == Map.of_pairs([("Roof", 1)])
+  expect problem_with(read_posted, header) == "there are no rows below the header"
+  expect problem_with(read_posted, "route\nRoof") == "the header has no column named grade"
+  expect problem_with(read_posted, "route,grade,x,X\nRoof,V0,,")
+    == "line 1: two columns have the same name"
+  expect problem_with(read_posted, "{header},V0") == "line 2: the route is blank"
+  expect problem_with(read_posted, "{header}Roof, ") == "line 2: the grade is blank"
 }
 
 test "untried routes come in order of name, however the file is ordered" (seed: u64) {

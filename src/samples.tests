@@ -1,4 +1,4 @@
-// Logs for the other tests to use.
+// Logs for the other tests to use, and a slow model of the groups in one.
 import ./attempts { Attempt }
 
 pub fn sent(climber: Str, route: Str) -> Attempt { Attempt { climber, route, is_success: true } }
@@ -23,19 +23,3 @@ pub fn group_around(start: Attempt, log: [Attempt]) -> List<Attempt> {
     group = grown
   }
 }
-
-// What someone might type in a column that's ignored. A stray quote isn't paired within its cell.
-pub table Note | typed: Str    | is_stray: Bool {
-  empty        | ""            | false
-  plain        | "wet holds"   | false
-  quoted       | `"wet, cold"` | false
-  ditto        | `"`           | true
-  unclosed     | `"big move`   | true
-  inches       | `short by 6"` | true
-}
-
-pub const mend_the_cell = "a cell holds both a line break and a comma: "
-  + "write out any ditto marks, close any open quote, or take one of the two out of the cell"
-
-pub const mend_the_quote =
-  "a quote here isn't closed until a later row: close it, or write out any ditto marks"

@@ -1,9 +1,6 @@
-import ./samples { Note }
+import ./sheet { problem_with }
 
-fn problem_with(rows: Str) -> Text {
-  _ = parse("grade,from\n{rows}") catch e { return e.message }
-  "no problem"
-}
+const header = "grade,from\n"
 
 fn level(logits: Logits) -> Level { Level { hundredths: logits.units } }
 
@@ -18,21 +15,24 @@ test "a grade runs from its own start up to the next one's" {
 }
 
 test "a scale that's ambiguous or empty is refused" {
-  expect problem_with("") == "there are no rows below the header"
-  expect problem_with(",0") == "line 2: the grade is blank"
-  expect problem_with("V0,0\nV0,1") == "line 3: the grade V0 is listed twice"
-  expect problem_with("V0,1\nV1,{each("1", "0.5")}")
+  expect problem_with(parse, header) == "there are no rows below the header"
+  expect problem_with(parse, "{header},0") == "line 2: the grade is blank"
+  expect problem_with(parse, "{header}V0,0\nV0,1") == "line 3: the grade V0 is listed twice"
+  expect problem_with(parse, "{header}V0,1\nV1,{each("1", "0.5")}")
     == "line 3: V1 must begin above V0, which begins at 1.00"
 }
 
 test "a start that isn't a plain number is refused" {
-  expect problem_with("V0,{each("", "easy", "nan", "inf", "0.125", "99999999999999999999")}")
-    == "line 2: from must be a number with at most two decimal places"
+  expect problem_with(
+    parse,
+    "{header}V0,{each("", "easy", "nan", "inf", "0.125", "99999999999999999999")}",
+  ) == "line 2: from must be a number with at most two decimal places"
 }
 
 test "a grade is checked against more than its neighbor or the first" {
-  expect problem_with("V0,0\nV1,1\nV0,2") == "line 4: the grade V0 is listed twice"
-  expect problem_with("V0,0\nV1,2\nV2,1") == "line 4: V2 must begin above V1, which begins at 2.00"
+  expect problem_with(parse, "{header}V0,0\nV1,1\nV0,2") == "line 4: the grade V0 is listed twice"
+  expect problem_with(parse, "{header}V0,0\nV1,2\nV2,1")
+    == "line 4: V2 must begin above V1, which begins at 2.00"
 }
 
 test "a scale that rises is read as it was written" (first: i16, rises: List<u8>) {
@@ -44,18 +44,6 @@ test "a scale that rises is read as it was written" (first: i16, rises: List<u8>
 
   rows = expected.map(grade => "{grade.from},{grade.name}\n")
   expect parse("from,grade\n{rows.join("")}").grades == expected
-}
-
-test "a scale that's typed a row to a line is read in full, or refused" {
-  notes = [each(Note.all), each(Note.all), each(Note.all)]
-  var text = "grade,from,notes\n"
-  for i, note in notes { text.add("V{i},{i},{note.typed}\n") }
-  scale = parse(text) catch _ {
-    expect notes.any(note => note.is_stray)
-    return
-  }
-
-  expect scale.grades.map(grade => grade.name) == ["V0", "V1", "V2"]
 }
 
 test "a level is printed as logits are" (logits: Logits) {

@@ -1,3 +1,18 @@
+// The tests of ditto marks are in sheet/dittos.tests.
+
+// The two refusals of ditto marks. They're written out so that they check the code's wording.
+pub const mend_the_cell = "a cell holds both a line break and a comma: "
+  + "write out any ditto marks, close any open quote, or take one of the two out of the cell"
+
+pub const mend_the_quote =
+  "a quote here isn't closed until a later row: close it, or write out any ditto marks"
+
+// Returns the message with which a parser refuses a whole file.
+pub fn problem_with<T: Owned>(parse: fn(Str) -> T fails Invalid, text: Str) -> Text {
+  _ = parse(text) catch e { return e.message }
+  "no problem"
+}
+
 // Reads the columns a and b, and returns the rows or else what's wrong.
 fn read_pairs(text: Str) -> Text {
   var pairs = List<Text>()
@@ -33,68 +48,4 @@ test "unnamed columns change nothing, and don't hide a repeated name" (added: Li
   }
 
   expect read_pairs("{names.join(",")}\n{cells.join(",")}") == expected
-}
-
-// Types a file a row to a line. Each bit of `dittos` puts a ditto mark in place of one cell.
-fn typed_file(width: Int, line_count: Int, column: Int, mistyped_line: Int?, dittos: Int) -> Text {
-  var text = ""
-  for line in 1..=line_count {
-    needed = if line == 1 { "outcome" } else if line == mistyped_line { "oops" } else { "ok" }
-    for i in 0..width {
-      is_ditto = ((dittos >> ((line - 1) * width + i)) & 1) == 1
-      text += if is_ditto { `"` } else if i == column { needed } else { "{line}.{i}" }
-      text += if i + 1 < width { "," } else { "\n" }
-    }
-  }
-
-  text
-}
-
-fn parse_ok(row: Row) -> Size {
-  if row.cell("outcome") != "ok" { fail row.invalid("it's mistyped") }
-  row.line
-}
-
-test "wherever ditto marks stand, each row is read as its own, or the file is refused" {
-  set_time_limit(120s)
-  (width, line_count) = each((2, 5), (3, 4), (4, 3), (5, 3))
-  column = each(0..width)
-  mistyped_line: Int? = each(none, 2, 3)
-  for dittos in 0..(1 << (width * line_count)) {
-    text = typed_file(width, line_count, column, mistyped_line, dittos)
-    var lines = List<Int>()
-    each_row(text, ["outcome"], parse_ok, (_, line) => lines.push(line)) catch _ {
-      expect dittos != 0 or mistyped_line is not none
-      continue
-    }
-
-    expect (text, lines) == (text, List.filled_by(line_count - 1, i => i + 2))
-  }
-}
-
-table NotePiece   | typed: Str {
-  word            | "wet"
-  space           | " "
-  comma           | ","
-  quote           | `""`
-  line_feed       | "\n"
-  carriage_return | "\r"
-}
-
-test "a note or its title is refused exactly when it has a line break and a comma" (
-  pieces: List<NotePiece>,
-) {
-  (line, position) = (each(1..=3), each(0..=2))
-  var rows: List<List<Text>> = [["a", "b"], ["1", "2"], ["3", "4"]]
-  note = "\"{pieces.map(piece => piece.typed).join("")}\""
-  for i, edit row in rows {
-    row.insert(position, if i + 1 == line { note } else { "" })
-  }
-
-  answer = read_pairs(rows.map(row => row.join(",")).join("\n"))
-  if pieces.has(:comma) and (pieces.has(:line_feed) or pieces.has(:carriage_return)) {
-    expect answer.starts_with("line {line}: a cell holds both a line break and a comma")
-  } else {
-    expect answer == "1=2 3=4"
-  }
 }
