@@ -62,8 +62,10 @@ test "a log that can't be understood is refused, with the place and the reason" 
   expect problem_with(parse, "{header}Ann,Roof,success\n\nAnn,Roof,flash")
     == "line 4: the outcome must be success or failure, not \"flash\""
   expect problem_with(parse, "{header}Ann,\"Roof,success") == "line 2: a quote isn't closed"
-  expect problem_with(parse, "{header}Ann,Roof").starts_with("line 2: ")
-  expect problem_with(parse, "{header}Ann,Roof,success,success").starts_with("line 2: ")
+
+  wrong_count = "line 2: a row has a different number of cells than the header"
+  expect problem_with(parse, "{header}Ann,Roof") == wrong_count
+  expect problem_with(parse, "{header}Ann,Roof,success,success") == wrong_count
 }
 
 test "what a spreadsheet writes reads back" (first: (u8, u8, Bool), rest: List<(u8, u8, Bool)>) {

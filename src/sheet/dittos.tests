@@ -48,6 +48,26 @@ test "ditto marks that end one line and start the next don't join two rows" {
   expect problem_with(attempts.parse, widened_by_a_mistyped_row) == "line 1: {mend_the_quote}"
 }
 
+test "a header that runs on into a valid row is refused, even if no later cell is blank" {
+  text = """
+    date,climber,route,outcome,"notes
+    6",Ann,Roof,failure,
+    6,Bo,Roof,failure,"wet
+    7",Cy,Roof,success,
+    """
+  expect problem_with(attempts.parse, text) == "line 1: {mend_the_quote}"
+}
+
+test "joined rows are refused under a header that a mistyped row has widened to match" {
+  text = """
+    date,climber,route,outcome,"notes
+    6",Ann,Roof,fail,
+    ,Bo,Roof,failure,"
+    ",Cy,Roof,success,
+    """
+  expect problem_with(attempts.parse, text) == "line 3: {mend_the_quote}"
+}
+
 test "ditto marks get the blame for the cells or the columns that they swallow" {
   swallowed_cells = "climber,route,outcome\n\nAnn,\",success\nBo,Roof,\""
   expect problem_with(attempts.parse, swallowed_cells) == "line 3: {mend_the_cell}"
