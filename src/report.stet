@@ -3,11 +3,12 @@ import printf
 import unicode
 import ./anchoring { Anchoring }
 import ./attempts { Attempt, Side }
+import ./grading { Basis, Graded, Group, Remark }
 import ./hardest { Place }
 import ./posted { Posted, untried_ignores_order }
 import ./rasch
-import ./ratings { Ranking, Rating }
-import ./scale { Level, Scale }
+import ./ratings
+import ./scale { Scale }
 import ./tallies { Flag }
 
 const penalty_note = "grade set mostly by the penalty"
@@ -30,8 +31,9 @@ pub fn of(
     text += "\n{unlinked_warning(rankings.size, posted is not none)}\n"
   }
 
-  for ranking in rankings { text += "\n{section(ranking, scale, posted)}" }
-  if last_place is some(last) { text += hardest_lists(rankings, last, scale, posted) }
+  groups = rankings.map(ranking => grading.of(ranking, scale, posted))
+  for group in groups { text += "\n{section(group)}" }
+  if last_place is some(last) { text += hardest_lists(groups, last) }
   if posted is some(tags) { text += untried_list(tags.untried(attempts)) }
 
   Report { text, is_converged }
@@ -67,7 +69,8 @@ pub proof fn hardest_only_adds_text(
   claim if of(log, scale, settings, posted, none) returns plain {
     if of(log, scale, settings, posted, last_place) returns listed {
       untried = if posted is some(tags) { untried_list(tags.untried(log)) } else { "" }
-      lists = hardest_lists(ratings.rank_groups(log, settings), last_place, scale, posted)
+      groups = ratings.rank_groups(log, settings).map(ranking => grading.of(ranking, scale, posted))
+      lists = hardest_lists(groups, last_place)
       at = plain.text.size - untried.size
       listed.is_converged == plain.is_converged
         and listed.text.bytes == plain.text.bytes[..at] + lists.bytes + plain.text.bytes[at..]
@@ -84,61 +87,25 @@ fn unlinked_warning(group_count: Int, has_posted: Bool) -> Text {
     """
 }
 
-// Each group has a list of its own, since one list would rank the groups against each other.
-fn hardest_lists(rankings: [Ranking], last_place: Place, scale: Scale, posted: Posted?) -> Text {
-  proved require every ranking in rankings { ratings.is_highest_first(ranking.routes) }
-
-  var text = ""
-  for ranking in rankings {
-    scope = if rankings.size > 1 { " in {group_name(ranking)}" } else { "" }
-    text += "\nHardest routes{scope}:\n"
-    shift = shift_of(anchor(ranking, scale, posted))
-    for entry in hardest.of(ranking.routes, last_place) {
-      text += hardest_line(entry, shift, scale)
-    }
-  }
-
-  text
+fn section(group: Group) -> Text {
+  heading(group)
+    + weak_link_warning(group.ranking.parts)
+    + anchoring_line(group.basis)
+    + "\n{ratings_table(group.climbers, :climber, group.basis)}"
+    + "\n{ratings_table(group.routes, :route, group.basis)}"
 }
 
-fn hardest_line(entry: hardest.Entry, shift: Level, scale: Scale) -> Text {
-  name = printf.replace_control_chars(entry.route.name)
-  grade = printf.replace_control_chars(scale.label(shift.plus(entry.route.logits)))
-  note = if entry.route.tally.flag() is none { "" } else { ", {penalty_note}" }
-  "  {entry.place}. {name} ({grade}){note}\n"
+fn heading(group: Group) -> Text {
+  climbers = group.climbers.size.with_noun("climber", "climbers")
+  routes = group.routes.size.with_noun("route", "routes")
+  verdict = if group.ranking.is_converged { "converged" } else { "NOT converged" }
+  iterations = group.ranking.iterations.with_noun("iteration", "iterations")
+  "== {group_name(group)}: {climbers}, {routes}, {verdict} after {iterations} ==\n"
 }
 
-fn untried_list(routes: [Text]) -> Text {
-  if routes.is_empty() { return "" }
-
-  lines = routes.map(route => "  {printf.replace_control_chars(route)}\n")
-  "\nPosted but not in the log:\n{lines.join("")}"
-}
-
-fn group_name(ranking: Ranking) -> Text { "{possessive(ranking.first_climber)} group" }
+fn group_name(group: Group) -> Text { "{possessive(group.ranking.first_climber)} group" }
 
 fn possessive(climber: Str) -> Text { "{printf.replace_control_chars(climber)}'s" }
-
-fn anchor(ranking: Ranking, scale: Scale, posted: Posted?) -> Anchoring? {
-  if posted is some(tags) { anchoring.of(ranking.routes, tags, scale) } else { none }
-}
-
-fn shift_of(anchored: Anchoring?) -> Level { anchored?.shift else Level { hundredths: 0 } }
-
-fn section(ranking: Ranking, scale: Scale, posted: Posted?) -> Text {
-  climbers = ranking.climbers.size.with_noun("climber", "climbers")
-  routes = ranking.routes.size.with_noun("route", "routes")
-  verdict = if ranking.is_converged { "converged" } else { "NOT converged" }
-  iterations = ranking.iterations.with_noun("iteration", "iterations")
-  anchored = anchor(ranking, scale, posted)
-  shift = shift_of(anchored)
-
-  "== {group_name(ranking)}: {climbers}, {routes}, {verdict} after {iterations} ==\n"
-    + weak_link_warning(ranking.parts)
-    + (if posted is none { "" } else { "{anchoring_line(anchored)}\n" })
-    + "\n{ratings_table(ranking, :climber, shift, scale, posted)}"
-    + "\n{ratings_table(ranking, :route, shift, scale, posted)}"
-}
 
 fn weak_link_warning(parts: [Text]) -> Text {
   if parts.size < 2 { return "" }
@@ -147,11 +114,15 @@ fn weak_link_warning(parts: [Text]) -> Text {
   "WEAKLY linked, so don't compare grades between these parts: {names.join(", ")}.\n"
 }
 
-fn anchoring_line(anchored: Anchoring?) -> Text {
-  Anchoring { anchor_count, shift } =
-    anchored else return "NOT anchored: graded around its own average."
-  sign = if shift.hundredths >= 0 { "+" } else { "" }
-  "Anchored on {anchor_count.with_noun("route", "routes")}, shifted by {sign}{shift}."
+fn anchoring_line(basis: Basis) -> Text {
+  match basis {
+    :nothing_posted => ""
+    :no_anchors => "NOT anchored: graded around its own average.\n"
+    :anchored(Anchoring { anchor_count, shift }) => {
+      sign = if shift.hundredths >= 0 { "+" } else { "" }
+      "Anchored on {anchor_count.with_noun("route", "routes")}, shifted by {sign}{shift}.\n"
+    }
+  }
 }
 
 table Column | alignment: unicode.Align {
@@ -163,10 +134,10 @@ table Column | alignment: unicode.Align {
   successes  | :right
 }
 
-table columns(side: Side, has_posted: Bool) -> List<Column> {
-  :route   | true  => [:name, :grade, :posted, :estimate, :margin, :successes]
-  :climber | true  => [:name, :grade, :estimate, :margin, :successes]
-  _        | false => [:name, :grade, :estimate, :successes]
+table columns(side: Side, basis: Basis) -> List<Column> {
+  _        | :nothing_posted => [:name, :grade, :estimate, :successes]
+  :climber | _               => [:name, :grade, :estimate, :margin, :successes]
+  :route   | _               => [:name, :grade, :posted, :estimate, :margin, :successes]
 }
 
 table title(column: Column, side: Side) -> Text {
@@ -180,43 +151,33 @@ table title(column: Column, side: Side) -> Text {
   :successes | _        => "Successes"
 }
 
-fn ratings_table(
-  ranking: Ranking,
-  side: Side,
-  shift: Level,
-  scale: Scale,
-  posted: Posted?,
-) -> Text {
-  ratings = if side == :climber { ranking.climbers } else { ranking.routes }
-  shown = columns(side, posted is not none)
-  rows = ratings.map(rating => {
-    posted_grade = if side == :route { posted?.grades.get(rating.name) } else { none }
-    var cells = shown.map(column => cell(column, rating, shift, posted_grade, scale))
-    if rating.tally.flag() is some(flag) {
-      cells.push("{describe(side, flag)}: {penalty_note}")
-    } else if side == :route
-        and ranking.is_converged
-        and posted is some(tags)
-        and anchoring.disagreement(rating, shift, tags, scale) is some(direction) {
-      cells.push("{direction.name} than posted")
-    }
+fn ratings_table(entries: [Graded], side: Side, basis: Basis) -> Text {
+  shown = columns(side, basis)
+  var rows: List<List<Text>> = [shown.map(column => title(column, side))]
+  for entry in entries {
+    var cells = shown.map(column => cell(column, entry))
+    if entry.remark is some(remark) { cells.push(remark_cell(remark, side)) }
+    rows.push(cells)
+  }
 
-    cells
-  })
-
-  header = shown.map(column => title(column, side))
-  unicode.format_table([header] + rows, shown.map(column => column.alignment))
+  unicode.format_table(rows, shown.map(column => column.alignment))
 }
 
-fn cell(column: Column, rating: Rating, shift: Level, posted_grade: Size?, scale: Scale) -> Text {
-  level = shift.plus(rating.logits)
+fn cell(column: Column, entry: Graded) -> Text {
   match column {
-    :name => rating.name
-    :grade => scale.label(level)
-    :posted => if posted_grade is some(grade) { scale.grades[grade].name } else { "-" }
-    :estimate => "{level}"
-    :margin => "{rating.margin}"
-    :successes => "{rating.tally.successes} of {rating.tally.total()}"
+    :name => entry.rating.name
+    :grade => entry.grade
+    :posted => entry.posted_grade else "-"
+    :estimate => "{entry.level}"
+    :margin => "{entry.rating.margin}"
+    :successes => "{entry.rating.tally.successes} of {entry.rating.tally.total()}"
+  }
+}
+
+fn remark_cell(remark: Remark, side: Side) -> Text {
+  match remark {
+    :flagged(flag) => "{describe(side, flag)}: {penalty_note}"
+    :disputed(direction) => "{direction.name} than posted"
   }
 }
 
@@ -225,4 +186,36 @@ table describe(side: Side, flag: Flag) -> Str {
   :climber | :all_failures  => "always failed"
   :route   | :all_successes => "every attempt succeeded"
   :route   | :all_failures  => "every attempt failed"
+}
+
+// Each group has a list of its own, since one list would rank the groups against each other.
+fn hardest_lists(groups: [Group], last_place: Place) -> Text {
+  proved require every group in groups { ratings.is_highest_first(group.ranking.routes) }
+
+  var text = ""
+  for group in groups {
+    scope = if groups.size > 1 { " in {group_name(group)}" } else { "" }
+    text += "\nHardest routes{scope}:\n"
+
+    // The list is the top of the table, so a route has the same position in both.
+    for i, entry in hardest.of(group.ranking.routes, last_place) {
+      text += hardest_line(entry.place, group.routes[i])
+    }
+  }
+
+  text
+}
+
+fn hardest_line(place: Place, route: Graded) -> Text {
+  name = printf.replace_control_chars(route.rating.name)
+  grade = printf.replace_control_chars(route.grade)
+  note = if route.remark is some(:flagged(_)) { ", {penalty_note}" } else { "" }
+  "  {place}. {name} ({grade}){note}\n"
+}
+
+fn untried_list(routes: [Text]) -> Text {
+  if routes.is_empty() { return "" }
+
+  lines = routes.map(route => "  {printf.replace_control_chars(route)}\n")
+  "\nPosted but not in the log:\n{lines.join("")}"
 }

@@ -1,4 +1,5 @@
 import random
+import ./ratings { Ranking, Rating }
 import ./samples { Draw, Name, fell, group_around, log_of, sent }
 import ./scale { Logits }
 
