@@ -47,7 +47,9 @@ fn load<T: Owned>(path: Path?, name: Str, parse: fn(Str) -> T fails sheet.Invali
 
 fn make_report(options: Options) -> report.Report {
   grades = load(options.scale.path(), options.scale.text(), scale.parse)
-  if options.posted is not none and grades.grades.size == 1 {
+
+  // Anchoring moves routes toward the middles of their posted grades.
+  if options.posted is not none and not grades.has_middles() {
     fail BadInput { message: "{options.scale.text()}: --posted needs at least two grades" }
   }
 

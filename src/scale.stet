@@ -79,10 +79,13 @@ pub proof fn higher_estimate_never_gets_lower_grade(scale: Scale, low: Level, hi
   claim (scale.position(low) else -1) <= (scale.position(high) else -1)
 }
 
-// Returns a grade's middle in hundredths, doubled to keep it whole. The last grade counts as being
-// as wide as the one before, so a scale of one grade has no middle.
+// The last grade has no upper end, and counts as being as wide as the one before. So it has no
+// middle if it's the only one.
+pub fn Scale.has_middles(self) -> Bool { @grades.size > 1 }
+
+// Returns a grade's middle in hundredths, doubled to keep it whole.
 pub fn Scale.twice_middle(self, position: Size) -> i128 {
-  require @grades.size > 1, position < @grades.size
+  require @has_middles(), position < @grades.size
 
   spec from = @grades[position].from.units
   claim result
