@@ -2,6 +2,8 @@
 import graph { UnionFind }
 import ./attempts { Attempt, Side }
 
+part proofs/groups
+
 pub spec fn are_linked(a: Attempt, b: Attempt) -> Bool {
   a.climber == b.climber or a.route == b.route
 }
@@ -46,29 +48,25 @@ pub fn split(attempts: [Attempt]) -> List<List<Attempt>> {
     }
   }
 
-  // No group could be split further without breaking a link.
-  claim every other: List<Size> {
-    if keeps_links_together(other, attempts) {
-      every group in result { has_one_label(group, other, attempts) }
-    }
-  }
-
-  // No attempt is lost or repeated.
-  claim every wanted: Attempt {
-    result.sum(group => group.count_of(wanted)) == attempts.count_of(wanted)
-  }
-
-  // The same rules in a form that doesn't depend on positions, and so holds for any order of the
-  // log.
-  claim every attempt in attempts {
-    any group in result { group.has(attempt) }
-  }
-
+  // Each group has some of the log's attempts, and all that are linked to them.
   claim every group in result { group.size > 0 and stands_apart(group, attempts) }
+
+  // No group could be split further without breaking a link.
   claim every subset: List<Attempt> {
     if stands_apart(subset, attempts) {
       every group in result { is_inside_or_outside(group, subset) }
     }
+  }
+
+  claim (result.size > 1) == falls_apart(attempts)
+
+  // No attempt is lost or repeated.
+  claim every attempt in attempts {
+    any group in result { group.has(attempt) }
+  }
+
+  claim every wanted: Attempt {
+    result.sum(group => group.count_of(wanted)) == attempts.count_of(wanted)
   }
 
   // A group has its attempts as often as the log does, and in the same order.
@@ -131,6 +129,7 @@ pub fn split(attempts: [Attempt]) -> List<List<Attempt>> {
     prove keeps_links_together(attempts.map(attempt => Size(Int(subset.has(attempt)))), attempts)
   }
 
+  proof several_groups_exactly_when_it_falls_apart(groups.values(), attempts)
   groups.values()
 }
 
@@ -144,14 +143,6 @@ spec fn keeps_links_together(labels: [Size], attempts: [Attempt]) -> Bool {
   labels.size == attempts.size and every i in 0..attempts.size {
     every j in 0..attempts.size {
       if are_linked(attempts[i], attempts[j]) { labels[i] == labels[j] }
-    }
-  }
-}
-
-spec fn has_one_label(group: [Attempt], labels: [Size], attempts: [Attempt]) -> Bool {
-  labels.size == attempts.size and every i in 0..attempts.size {
-    every j in 0..attempts.size {
-      if group.has(attempts[i]) and group.has(attempts[j]) { labels[i] == labels[j] }
     }
   }
 }

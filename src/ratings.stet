@@ -257,18 +257,12 @@ fn name_parts(group: [Attempt], climbers: [Rating], routes: [Rating]) -> List<Te
     not flagged_climbers.has(attempt.climber) and not flagged_routes.has(attempt.route)
   })
 
-  parts = groups.split(remaining)
-  proof {
-    filter_same(
-      group,
-      attempt => not flagged_climbers.has(attempt.climber)
-        and not flagged_routes.has(attempt.route),
-      attempt => not is_set_aside(attempt, climbers, routes),
-    )
-    several_parts_if_it_falls_apart(parts, remaining)
-  }
-
-  parts.map(part => part[0].climber)
+  proof filter_same(
+    group,
+    attempt => not flagged_climbers.has(attempt.climber) and not flagged_routes.has(attempt.route),
+    attempt => not is_set_aside(attempt, climbers, routes),
+  )
+  groups.split(remaining).map(part => part[0].climber)
 }
 
 fn flagged_names(ratings: [Rating]) -> Set<Text> {

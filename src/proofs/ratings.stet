@@ -160,23 +160,3 @@ proof fn group_is_its_climbers_attempts(ranking: Ranking, group: [Attempt], log:
     attempt => lists(ranking.climbers, attempt.climber),
   )
 }
-
-proof fn several_parts_if_it_falls_apart(parts: [List<Attempt>], log: [Attempt]) {
-  require every part in parts { part.size > 0 and groups.stands_apart(part, log) }
-  require every attempt in log {
-    any part in parts { part.has(attempt) }
-  }
-
-  require if parts.size > 1 { not parts[0].has(parts[1][0]) }
-  require every subset: List<Attempt> {
-    if groups.stands_apart(subset, log) {
-      every part in parts { groups.is_inside_or_outside(part, subset) }
-    }
-  }
-
-  claim (parts.size > 1) == groups.falls_apart(log)
-
-  prove if parts.size > 1 {
-    groups.stands_apart(parts[0], log) and not groups.is_inside_or_outside(log, parts[0])
-  }
-}
