@@ -148,40 +148,29 @@ pub fn rank_groups(attempts: [Attempt], settings: rasch.Settings) -> List<Rankin
     same_members(log, attempts)
     everyone_is_listed(rankings, split, log)
     groups_share_no_name(rankings, split)
-    prove is_by_climber(log)
-    prove every i, ranking in rankings { is_named_after_first_climber(ranking) } by {
-      first_attempt_has_first_climber(ranking, split[i], log)
-    }
-
-    groups_are_in_order(rankings, split, log)
-    prove every i, ranking in rankings {
-      identical(split[i], log.filter(attempt => lists(ranking.climbers, attempt.climber)))
-    } by {
-      group_is_its_climbers_attempts(ranking, split[i], log)
-    }
-
-    prove every subset: List<Attempt> {
-      if groups.stands_apart(subset, attempts) {
-        every i, ranking in rankings { stays_together(ranking, subset, attempts) }
-      }
-    } by {
-      prove groups.stands_apart(subset, log)
-      prove every i, ranking in rankings { stays_together(ranking, subset, attempts) } by {
-        ranking_stays_together(ranking, split[i], subset, log, attempts)
-      }
-    }
-
-    prove every i, ranking in rankings {
-      has_true_records(ranking.climbers, attempts, :climber)
-        and has_true_records(ranking.routes, attempts, :route)
-    } by {
-      // On either side, a name's attempts are all in its group.
-      records_hold_of_whole_log(ranking.climbers, :climber, split[i], log, attempts)
-      records_hold_of_whole_log(ranking.routes, :route, split[i], log, attempts)
-    }
+    groups_cross_no_gap(rankings, split, log, attempts)
+    records_hold_of_whole_log(rankings, split, log, attempts)
+    groups_are_named_and_ordered(rankings, split, log)
+    groups_are_their_climbers_attempts(rankings, split, log)
   }
 
   rankings
+}
+
+spec fn rates_everyone_once(ratings: [Rating], group: [Attempt], side: Side) -> Bool {
+  has_no_repeats(ratings)
+    and has_true_records(ratings, group, side)
+    and (every attempt in group { lists(ratings, attempt.name(side)) })
+    and (every rating in ratings {
+      any attempt in group { rating.name == attempt.name(side) }
+    })
+}
+
+// True if the ranking lists just the group's climbers and routes, once each, with true records.
+spec fn is_ranking_of(ranking: Ranking, group: [Attempt]) -> Bool {
+  opaque
+  rates_everyone_once(ranking.climbers, group, :climber)
+    and rates_everyone_once(ranking.routes, group, :route)
 }
 
 // Each group has a fit of its own, so that not even its convergence depends on another.

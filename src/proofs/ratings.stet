@@ -1,24 +1,16 @@
 // Lemmas that carry what's known of each group over to the whole log.
 part of ratings
 
-spec fn rates_everyone_once(ratings: [Rating], group: [Attempt], side: Side) -> Bool {
-  has_no_repeats(ratings)
-    and has_true_records(ratings, group, side)
-    and (every attempt in group { lists(ratings, attempt.name(side)) })
-    and (every rating in ratings {
-      any attempt in group { rating.name == attempt.name(side) }
-    })
-}
-
-spec fn is_ranking_of(ranking: Ranking, group: [Attempt]) -> Bool {
-  opaque
-  rates_everyone_once(ranking.climbers, group, :climber)
-    and rates_everyone_once(ranking.routes, group, :route)
-}
-
 spec fn is_group_of(group: [Attempt], log: [Attempt]) -> Bool {
   opaque
   groups.stands_apart(group, log) and group == log.filter(attempt => group.has(attempt))
+}
+
+// True if `split` holds groups of the log, and each has its ranking at the same position.
+spec fn are_rankings_of(rankings: [Ranking], split: [List<Attempt>], log: [Attempt]) -> Bool {
+  rankings.size == split.size and every i, ranking in rankings {
+    is_ranking_of(ranking, split[i]) and is_group_of(split[i], log)
+  }
 }
 
 proof fn same_members(sorted: [Attempt], log: [Attempt]) {
@@ -61,6 +53,32 @@ proof fn groups_share_no_name(rankings: [Ranking], split: [List<Attempt>]) {
   }
 }
 
+proof fn groups_cross_no_gap(
+  rankings: [Ranking],
+  split: [List<Attempt>],
+  sorted: [Attempt],
+  log: [Attempt],
+) {
+  require is_permutation(sorted, log), are_rankings_of(rankings, split, sorted)
+  require every subset: List<Attempt> {
+    if groups.stands_apart(subset, sorted) {
+      every group in split { groups.is_inside_or_outside(group, subset) }
+    }
+  }
+
+  claim every subset: List<Attempt> {
+    if groups.stands_apart(subset, log) {
+      every ranking in rankings { stays_together(ranking, subset, log) }
+    }
+  } by {
+    same_members(sorted, log)
+    prove groups.stands_apart(subset, sorted)
+    prove every i, ranking in rankings { stays_together(ranking, subset, log) } by {
+      ranking_stays_together(ranking, split[i], subset, sorted, log)
+    }
+  }
+}
+
 proof fn ranking_stays_together(
   ranking: Ranking,
   group: [Attempt],
@@ -76,6 +94,24 @@ proof fn ranking_stays_together(
 }
 
 proof fn records_hold_of_whole_log(
+  rankings: [Ranking],
+  split: [List<Attempt>],
+  sorted: [Attempt],
+  log: [Attempt],
+) {
+  require is_permutation(sorted, log), are_rankings_of(rankings, split, sorted)
+
+  claim every i, ranking in rankings {
+    has_true_records(ranking.climbers, log, :climber)
+      and has_true_records(ranking.routes, log, :route)
+  } by {
+    // On either side, a name's attempts are all in its group.
+    records_hold_beyond_group(ranking.climbers, :climber, split[i], sorted, log)
+    records_hold_beyond_group(ranking.routes, :route, split[i], sorted, log)
+  }
+}
+
+proof fn records_hold_beyond_group(
   ratings: [Rating],
   side: Side,
   group: [Attempt],
@@ -123,17 +159,8 @@ spec fn is_by_climber(log: [Attempt]) -> Bool {
   }
 }
 
-proof fn first_attempt_has_first_climber(ranking: Ranking, group: [Attempt], log: [Attempt]) {
-  require is_by_climber(log), is_group_of(group, log), is_ranking_of(ranking, group)
-  require group.size > 0, ranking.first_climber == group[0].climber
-
-  claim is_named_after_first_climber(ranking)
-
-  prove is_by_climber(log.filter(attempt => group.has(attempt)))
-}
-
-proof fn groups_are_in_order(rankings: [Ranking], split: [List<Attempt>], log: [Attempt]) {
-  require rankings.size == split.size, is_by_climber(log)
+proof fn groups_are_named_and_ordered(rankings: [Ranking], split: [List<Attempt>], log: [Attempt]) {
+  require log.is_sorted(), are_rankings_of(rankings, split, log)
   require every i, group in split {
     group.size > 0 and rankings[i].first_climber == group[0].climber
   }
@@ -144,8 +171,37 @@ proof fn groups_are_in_order(rankings: [Ranking], split: [List<Attempt>], log: [
     }
   }
 
+  claim every ranking in rankings { is_named_after_first_climber(ranking) }
   claim every j in 0..rankings.size {
     every i in 0..j { rankings[i].first_climber < rankings[j].first_climber }
+  }
+
+  prove is_by_climber(log)
+  prove every i, ranking in rankings { is_named_after_first_climber(ranking) } by {
+    first_attempt_has_first_climber(ranking, split[i], log)
+  }
+}
+
+proof fn first_attempt_has_first_climber(ranking: Ranking, group: [Attempt], log: [Attempt]) {
+  require is_by_climber(log), is_group_of(group, log), is_ranking_of(ranking, group)
+  require group.size > 0, ranking.first_climber == group[0].climber
+
+  claim is_named_after_first_climber(ranking)
+
+  prove is_by_climber(log.filter(attempt => group.has(attempt)))
+}
+
+proof fn groups_are_their_climbers_attempts(
+  rankings: [Ranking],
+  split: [List<Attempt>],
+  log: [Attempt],
+) {
+  require are_rankings_of(rankings, split, log)
+
+  claim every i, ranking in rankings {
+    identical(split[i], log.filter(attempt => lists(ranking.climbers, attempt.climber)))
+  } by {
+    group_is_its_climbers_attempts(ranking, split[i], log)
   }
 }
 
