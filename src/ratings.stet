@@ -14,7 +14,7 @@ pub data Ranking {
   first_climber: Text,  // In order of name. The group is called after them.
   climbers: List<Rating>,
   routes: List<Rating>,
-  parts: List<Text>,  // Each part's first climber. With several, the group is only weakly linked.
+  first_climbers_of_parts: List<Text>,  // With several parts, the group is only weakly linked.
   is_converged: Bool,
   iterations: Size,
 }
@@ -187,19 +187,19 @@ fn rank(group: [Attempt], settings: rasch.Settings) -> Ranking {
   }
 
   // There are several parts exactly when only flagged climbers and routes hold the group together.
-  claim (result.parts.size > 1) == groups.falls_apart(
+  claim (result.first_climbers_of_parts.size > 1) == groups.falls_apart(
     group.filter(attempt => not is_set_aside(attempt, result.climbers, result.routes))
   )
 
   fit = rasch.fit(group, settings)
   climbers = rate(group, :climber, fit)
   routes = rate(group, :route, fit)
-  parts = name_parts(group, climbers, routes)
+  first_climbers_of_parts = name_parts(group, climbers, routes)
   Ranking {
     first_climber: group[0].climber,
     climbers,
     routes,
-    parts,
+    first_climbers_of_parts,
     is_converged: fit.is_converged,
     iterations: fit.iterations,
   }

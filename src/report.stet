@@ -89,7 +89,7 @@ fn unlinked_warning(group_count: Int, has_posted: Bool) -> Text {
 
 fn section(group: Group) -> Text {
   heading(group)
-    + weak_link_warning(group.ranking.parts)
+    + weak_link_warning(group.ranking.first_climbers_of_parts)
     + anchoring_line(group.basis)
     + "\n{ratings_table(group.climbers, :climber, group.basis)}"
     + "\n{ratings_table(group.routes, :route, group.basis)}"
@@ -107,10 +107,10 @@ fn group_name(group: Group) -> Text { "{possessive(group.ranking.first_climber)}
 
 fn possessive(climber: Str) -> Text { "{printf.replace_control_chars(climber)}'s" }
 
-fn weak_link_warning(parts: [Text]) -> Text {
-  if parts.size < 2 { return "" }
+fn weak_link_warning(first_climbers: [Text]) -> Text {
+  if first_climbers.size < 2 { return "" }
 
-  names = parts.map(climber => possessive(climber))
+  names = first_climbers.map(climber => possessive(climber))
   "WEAKLY linked, so don't compare grades between these parts: {names.join(", ")}.\n"
 }
 
