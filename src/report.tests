@@ -3,18 +3,26 @@ import ./ratings { Ranking, Rating }
 import ./samples { Draw, Name, fell, group_around, log_of, sent }
 import ./scale { Logits }
 
-fn report_on(
+fn settings(max_iterations: rasch.IterationLimit) -> rasch.Settings {
+  rasch.Settings { penalty: 0.25, max_iterations }
+}
+
+// The scale and the posted grades are given as the rows of their files, without the headers.
+pub fn report_on(
   log: [Attempt],
   max_iterations: rasch.IterationLimit = 200,
   posted_rows: Str? = none,
   last_place: Place? = none,
+  scale_rows: Str = "easy,-1\nmiddling,0\nhard,1",
 ) -> Report {
-  grades = scale.parse("grade,from\neasy,-1\nmiddling,0\nhard,1") catch e { panic("{e.message}") }
-  tags = posted_rows.map(rows => {
-    posted.parse("route,grade\n{rows}", grades) catch e { panic("{e.message}") }
-  })
+  grades = scale.parse("grade,from\n{scale_rows}")
+  tags = posted_rows.map(rows => posted.parse("route,grade\n{rows}", grades))
+  of(log, grades, settings(max_iterations), tags, last_place)
+}
 
-  of(log, grades, rasch.Settings { penalty: 0.25, max_iterations }, tags, last_place)
+// Returns the rankings that `report_on` prints.
+pub fn rankings_of(log: [Attempt], max_iterations: rasch.IterationLimit) -> List<Ranking> {
+  ratings.rank_groups(log, settings(max_iterations))
 }
 
 test "one group with mixed outcomes gets no warning and no flag" {
@@ -98,12 +106,6 @@ fn respell(file: Str, edit rng: random.Rng) -> Text {
   text
 }
 
-fn report_on_files(log: Str, scale_file: Str, tags: Str) -> Report {
-  grades = scale.parse(scale_file)
-  settings = rasch.Settings { penalty: 0.25, max_iterations: 200 }
-  of(attempts.parse(log), grades, settings, posted.parse(tags, grades), 2)
-}
-
 test "respelling climbers, routes and grades never changes the report" (
   first: Draw,
   rest: List<Draw>,
@@ -115,10 +117,16 @@ test "respelling climbers, routes and grades never changes the report" (
     log += "\"Jo O'{draw.climber.name}\",\"Kids' {draw.route.name}\",{outcome}\n"
   }
 
-  grades = "grade,from\n\"kids' one\",-1\n\"kids' two\",0"
-  tags = "route,grade\n\"Kids' a\",\"kids' two\"\n\"Kids' old wall\",\"kids' one\""
-  expect report_on_files(respell(log, edit rng), respell(grades, edit rng), respell(tags, edit rng))
-    == report_on_files(log, grades, tags)
+  grades = "\"kids' one\",-1\n\"kids' two\",0"
+  tags = "\"Kids' a\",\"kids' two\"\n\"Kids' old wall\",\"kids' one\""
+  respelled = report_on(
+    attempts.parse(respell(log, edit rng)),
+    posted_rows: respell(tags, edit rng),
+    last_place: 2,
+    scale_rows: respell(grades, edit rng),
+  )
+  expect respelled
+    == report_on(attempts.parse(log), posted_rows: tags, last_place: 2, scale_rows: grades)
 }
 
 // Neither table's order is that of its names, forward or backward.
@@ -233,7 +241,7 @@ fn expected_group(ranking: Ranking, log: [Attempt]) -> PrintedGroup {
 
 test "every group, grade, count and flag is printed in its place" (draws: List<Draw>) {
   (log, max_iterations) = (log_of(draws), each(4, 200))
-  rankings = ratings.rank_groups(log, rasch.Settings { penalty: 0.25, max_iterations })
+  rankings = rankings_of(log, max_iterations)
   report = report_on(log, max_iterations)
   expect read_groups(report.text) == rankings.map(ranking => expected_group(ranking, log))
   expect report.text.contains("falls into {rankings.size} groups") == (rankings.size > 1)
@@ -334,7 +342,7 @@ test "posted grades move a group by one amount, and keep its order, counts and f
   text = report_on(log, max_iterations, rows_of(tags).join("")).text
   anchored = read_groups(text)
   expect anchored.map(group => group.heading) == plain.map(group => group.heading)
-  for g, ranking in ratings.rank_groups(log, rasch.Settings { penalty: 0.25, max_iterations }) {
+  for g, ranking in rankings_of(log, max_iterations) {
     anchors = ranking.routes.filter(route => is_mixed(route) and tag_of(route, tags) is not none)
     shift = expected_shift(anchors, tags)
     line = if anchors.is_empty() {
@@ -381,7 +389,7 @@ test "a group is warned of exactly when its unflagged attempts fall into parts" 
   }
 
   max_iterations = each(1, 200)
-  rankings = ratings.rank_groups(log, rasch.Settings { penalty: 0.25, max_iterations })
+  rankings = rankings_of(log, max_iterations)
   text = report_on(log, max_iterations, tags.map(given => rows_of(given).join(""))).text
   expect read_groups(text).map(group => group.warning)
     == rankings.map(ranking => expected_warning(ranking, log))
@@ -509,8 +517,7 @@ test "odd characters are printed among the hardest routes as they are in the tab
     ("\u{61c}", ""),
   )
   log = attempts.parse("climber,route,outcome\n\"A{odd}a\",\"R{odd}r\",failure\nBo,Slab,failure")
-  grades = scale.parse("grade,from\n\"G{odd}g\",0")
-  text = of(log, grades, rasch.Settings { penalty: 0.25, max_iterations: 200 }, none, 1).text
+  text = report_on(log, last_place: 1, scale_rows: "\"G{odd}g\",0").text
   expect read_groups(text)[0].routes[1].starts_with("R{shown}r G{shown}g ")
   expect text.contains("\nHardest routes in A{shown}a's group:\n  1. R{shown}r (G{shown}g), ")
 }
