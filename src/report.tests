@@ -1,4 +1,5 @@
-import random
+// This file has the helpers, and the tests of the report's headings and tables. tests/report/ has
+// the slow models, and a file for each other subject.
 import ./ratings { Ranking }
 import ./samples { Draw, Name, fell, log_of, sent }
 import ./scale { Logits }
@@ -115,58 +116,6 @@ test "the fit hasn't converged if one group's hasn't, and the report says which"
   expect report.text.contains("Bo's group: 1 climber, 1 route, NOT converged after 1 iteration ")
 }
 
-test "a name can't start a line of its own, or control the terminal" {
-  text = report_on([sent("A\n\u{1b}[2J", "B\n\u{1b}[2J")]).text
-  expect not text.contains("\u{1b}")
-  expect text.contains("== A\u{fffd}\u{fffd}[2J's group")
-  expect text.contains("\nA\u{fffd}\u{fffd}[2J ") and text.contains("\nB\u{fffd}\u{fffd}[2J ")
-  expect text.lines().size == report_on([sent("A", "B")]).text.lines().size
-}
-
-test "a name that was pasted with an invisible mark isn't a second climber" {
-  log = attempts.parse("climber,route,outcome\nAnn,Roof,success\nAnn\u{200e},Roof,failure\n")
-  expect report_on(log).text == report_on([sent("Ann", "Roof"), fell("Ann", "Roof")]).text
-}
-
-// Spells each apostrophe and space in a file in one of the ways that staff do.
-fn respell(file: Str, edit rng: random.Rng) -> Text {
-  apostrophes = ["'", "\u{2018}", "\u{2019}"]
-  spaces = [" ", "  ", "\t", "\n", "\r", " \r\n", "\u{a0}\u{200b} "]
-  var text = ""
-  for c in file.chars {
-    match c {
-      '\'' => text.add(apostrophes[rng.below(apostrophes.size)])
-      ' ' => text.add(spaces[rng.below(spaces.size)])
-      else => text.push_char(c)
-    }
-  }
-
-  text
-}
-
-test "respelling climbers, routes and grades never changes the report" (
-  first: Draw,
-  rest: List<Draw>,
-  seed: u64,
-) {
-  var log = "climber,route,outcome\n", rng = random.new(seed)
-  for draw in [first] + rest {
-    outcome = if draw.is_success { "success" } else { "failure" }
-    log += "\"Jo O'{draw.climber.name}\",\"Kids' {draw.route.name}\",{outcome}\n"
-  }
-
-  grades = "\"kids' one\",-1\n\"kids' two\",0"
-  tags = "\"Kids' a\",\"kids' two\"\n\"Kids' old wall\",\"kids' one\""
-  respelled = report_on(
-    attempts.parse(respell(log, edit rng)),
-    posted_rows: respell(tags, edit rng),
-    last_place: 2,
-    scale_rows: respell(grades, edit rng),
-  )
-  expect respelled
-    == report_on(attempts.parse(log), posted_rows: tags, last_place: 2, scale_rows: grades)
-}
-
 // Neither table's order is that of its names, forward or backward.
 test "a table runs from the highest estimate to the lowest, under a heading that counts its rows" {
   log = [
@@ -207,68 +156,4 @@ test "every group, grade, count and flag is printed in its place" (draws: List<D
   expect report.text.contains("falls into {rankings.size} groups") == (rankings.size > 1)
   expect report.is_converged == not report.text.contains("NOT converged")
   expect report.is_converged == report.text.lines()[0].ends_with("The fit converged.")
-}
-
-type Regulars = List<Name> where it.size <= 12
-
-// Few drawn logs are weakly linked. So these climbers each have a mixed record on a route of their
-// own, and a few more attempts may link them, weakly or not.
-test "a group is warned of exactly when its unflagged attempts fall into parts" (
-  regulars: Regulars,
-  links: List<Draw>,
-  tags: Tags?,
-) {
-  var log = log_of(links.first_items(each(0, 2, 5)))
-  (is_success, is_route_shared) = (each(true, false), each(true, false))
-  for regular in regulars {
-    name = regular.name
-    (climber, route) = if is_route_shared { (name, "Shared") } else { ("Shared", name) }
-    log += [sent(name, name), fell(name, name), Attempt { climber, route, is_success }]
-  }
-
-  max_iterations = each(1, 200)
-  rankings = rankings_of(log, max_iterations)
-  text = report_on(log, max_iterations, tags.map(given => rows_of(given).join(""))).text
-  expect read_groups(text).map(group => group.warning)
-    == rankings.map(ranking => models.expected_warning(ranking, log))
-}
-
-// Bo's only fall is set aside, which would flag him if the flags were worked out again.
-test "attempts are set aside once, and a climber with none left is in no part" {
-  log = [
-    sent("Ann", "Roof"),
-    fell("Ann", "Roof"),
-    sent("Kim", "Ladder"),
-    fell("Kim", "Ladder"),
-    sent("Bo", "Roof"),
-    sent("Bo", "Ladder"),
-    fell("Bo", "Project"),
-    fell("Cy", "Project"),
-    sent("Cy", "Warm-up"),
-  ]
-  expect read_groups(report_on(log).text).map(group => group.warning) == [none]
-}
-
-// With their 's, the names would sort the other way.
-test "parts are in order of name, and their names can't control the terminal" {
-  log = ["Jo \u{1b}[2J", "Jo"].flat_map(name => [
-    sent(name, name),
-    fell(name, name),
-    sent(name, "Warm-up"),
-  ])
-  expect report_on(log).text.contains("these parts: Jo's, Jo \u{fffd}[2J's.\n")
-}
-
-test "odd characters are printed among the hardest routes as they are in the tables" {
-  (odd, shown) = each(
-    ("\n", " "),
-    ("\u{b}", "\u{fffd}"),
-    ("\u{1b}", "\u{fffd}"),
-    ("\u{200e}", ""),
-    ("\u{61c}", ""),
-  )
-  log = attempts.parse("climber,route,outcome\n\"A{odd}a\",\"R{odd}r\",failure\nBo,Slab,failure")
-  text = report_on(log, last_place: 1, scale_rows: "\"G{odd}g\",0").text
-  expect read_groups(text)[0].routes[1].starts_with("R{shown}r G{shown}g ")
-  expect text.contains("\nHardest routes in A{shown}a's group:\n  1. R{shown}r (G{shown}g), ")
 }

@@ -18,7 +18,7 @@ test "a climber with only one kind of outcome is flagged" {
   expect flag_of(:climber, "Cy") == :all_failures
 }
 
-test "so is a route, and it's counted apart from a climber of the same name" {
+test "a route with only one kind of outcome is flagged, apart from a climber of the same name" {
   expect flag_of(:route, "Slab") == :all_successes
   expect flag_of(:route, "Roof") is none
   expect flag_of(:route, "Ann") == :all_failures
