@@ -145,7 +145,6 @@ pub fn rank_groups(attempts: [Attempt], settings: rasch.Settings) -> List<Rankin
   split = groups.split(log)
   rankings = split.map(group => rank(group, settings))
   proof {
-    same_members(log, attempts)
     everyone_is_listed(rankings, split, log)
     groups_share_no_name(rankings, split)
     groups_cross_no_gap(rankings, split, log, attempts)

@@ -16,8 +16,9 @@ proof fn majority_holds_the_middle(sorted: [i128], low: Int, high: Int) {
 
   claim 2 * low <= sorted[(sorted.size - 1) / 2] and sorted[sorted.size / 2] <= 2 * high
 
-  // If a middle gap were outside the range, so would be the whole half of the list beyond it.
   spec (first, second) = ((sorted.size + 1) / 2, sorted.size / 2)
+
+  // If a middle gap were outside the range, so would be the whole half of the list beyond it.
   count_join(sorted[..first], sorted[first..], gap => 2 * low <= gap <= 2 * high)
 
   // The same goes for the upper of the two middle gaps.

@@ -13,13 +13,6 @@ spec fn are_rankings_of(rankings: [Ranking], split: [List<Attempt>], log: [Attem
   }
 }
 
-proof fn same_members(sorted: [Attempt], log: [Attempt]) {
-  require is_permutation(sorted, log)
-
-  claim every attempt in log { sorted.has(attempt) }
-  claim every attempt in sorted { log.has(attempt) }
-}
-
 proof fn everyone_is_listed(rankings: [Ranking], split: [List<Attempt>], log: [Attempt]) {
   require rankings.size == split.size,
     every i, ranking in rankings { is_ranking_of(ranking, split[i]) }
@@ -71,7 +64,6 @@ proof fn groups_cross_no_gap(
       every ranking in rankings { stays_together(ranking, subset, log) }
     }
   } by {
-    same_members(sorted, log)
     prove groups.stands_apart(subset, sorted)
     prove every i, ranking in rankings { stays_together(ranking, subset, log) } by {
       ranking_stays_together(ranking, split[i], subset, sorted, log)
@@ -176,7 +168,6 @@ proof fn groups_are_named_and_ordered(rankings: [Ranking], split: [List<Attempt>
     every i in 0..j { rankings[i].first_climber < rankings[j].first_climber }
   }
 
-  prove is_by_climber(log)
   prove every i, ranking in rankings { is_named_after_first_climber(ranking) } by {
     first_attempt_has_first_climber(ranking, split[i], log)
   }
