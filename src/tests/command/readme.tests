@@ -8,10 +8,17 @@ fn indented(text: Str) -> Text {
   text.lines().map(line => if line.is_empty() { "" } else { "    {line}" }).join("\n")
 }
 
+test "the example's files begin as README.md shows" {
+  (name, file, line_count) =
+    each(("log", example_log, 4), ("scale", example_scale, 4), ("posted", example_posted, 3))
+  start = file.utf8_lossy().lines().first_items(line_count).join("\n")
+  expect readme.contains("example/{name}.csv begins:\n\n{indented(start)}\n\n")
+}
+
 test "the example prints what README.md shows" with scenarios {
   result = run_on(example_log, example_scale)
   expect result.exit_code == 0
-  expect readme.contains("That prints:\n\n{indented(result.stdout)}\n\n## The files")
+  expect readme.contains("That prints:\n\n{indented(result.stdout)}\n\n## Reading the report")
 }
 
 test "the example with posted grades prints what README.md shows" with scenarios {
